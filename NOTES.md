@@ -1,0 +1,25 @@
+# Notes
+
+## Open questions about the spec
+- **Is an unreadable position a wrong symbol?** We take it that it isn't. A reading with few enough
+  wrong symbols never gets another code's entry, however many positions are unreadable. The price
+  is that it may get a list of candidates, with its own code among them, where a decoder that counts
+  two unreadable positions as one wrong symbol would pick an entry, and sometimes the wrong one.
+- **How far does "never corrected into a live one" go?** As far as correction does: to readings with
+  fewer than half the minimum distance in wrong symbols. A worse reading of a retired code can be
+  the very same text as a slight misreading of a live one, which the spec says has to be corrected.
+- **Which codes are "the remaining candidates"?** Those from which the reading has fewer than half
+  the minimum distance in wrong symbols, and those from which it has fewer than the minimum distance
+  in wrong and unreadable positions together.
+
+## Rules that must always hold
+1. Every two stored codes, live or retired, differ in at least the chosen number of positions.
+   Look-alike symbols don't count as a difference.
+2. A well-formed code that's far enough from all the others is accepted, and a refused code changes
+   nothing.
+3. A reading with fewer than half that many wrong symbols always finds its own entry.
+4. Unreadable positions never turn such a reading into someone else's entry. At worst, it gets a
+   list of candidates that has its own.
+5. A retired code stays retired and keeps its distance, and such a reading of it never gets a live
+   entry.
+6. Adding or retiring one code leaves every other code's value as it was.
