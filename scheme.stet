@@ -1,0 +1,24 @@
+// The settings that all of a map's codes share, and how they turn text into symbols.
+import ./distance { Symbol }
+
+pub type Scheme { pub readonly length: Size, pub readonly min_distance: Size }
+  where 1 <= min_distance <= length
+
+// Why a map couldn't be made.
+pub type SchemeError = distance_out_of_range
+
+pub SchemeError is Shown {
+  fn text(self) -> Text {
+    match self {
+      :distance_out_of_range => "the minimum distance has to be from 1 to the length of a code"
+    }
+  }
+}
+
+pub fn Scheme.new(length: Size, min_distance: Size) -> Scheme fails SchemeError {
+  if not (1 <= min_distance <= length) { fail :distance_out_of_range }
+  Scheme { length, min_distance }
+}
+
+// Returns a symbol for each character of the text.
+pub fn Scheme.symbols(self, text: Str) -> List<Symbol> { text.char_list().map(c => u32(c)) }
