@@ -27,6 +27,22 @@ pub data WrongLength { expected: Size, found: Size }
 // The stored code that's nearest to a refused one. Its distance is 0 if they're the same code.
 pub data Neighbor { code: Text, distance: Size }
 
+// What a reading turned out to be. It borrows from the map.
+pub type Lookup<T: Owned> =
+  // The reading is this entry's code.
+  | exact(Match<T>)
+  // The reading is damaged, and this is the only entry that it could be.
+  | corrected(Match<T>)
+  // The reading is too damaged to be sure. These are the codes that it may be, with the fewest
+  // wrong symbols first, and then the oldest. Even if there's only one, someone should confirm it.
+  | candidates(List<Match<T>>)
+  // No stored code is near the reading.
+  | unknown
+  | wrong_length(WrongLength)
+
+// `code` is spelled as it was stored, and `wrong` counts the reading's symbols that contradict it.
+pub data Match<T: Owned> { code: Str, value: read T, wrong: Size }
+
 pub WrongLength is Shown {
   fn text(self) -> Text {
     "the code has {@found.with_noun("symbol", "symbols")}, not {@expected}"
@@ -81,6 +97,31 @@ pub fn CodeMap.refusal(self, code: Str) -> Refusal? {
 
 // Returns a code's value, which you can change in place. It corrects nothing.
 pub fn CodeMap.get(self, code: Str) -> edit T? { @values[try @id_of(code)] }
+
+// Works out which entry a typed or scanned code stands for.
+pub fn CodeMap.lookup(self, reading: Str) -> Lookup<T> {
+  from self
+
+  symbols = @scheme.symbols(reading)
+  if symbols.size != @scheme.length {
+    return :wrong_length(WrongLength { expected: @scheme.length, found: symbols.size })
+  }
+
+  if @index.within(symbols, @scheme.correctable()) is [id] {
+    found = @match_for(symbols, id)
+    return if found.wrong == 0 { :exact(found) } else { :corrected(found) }
+  }
+
+  near = @index.within(symbols, @scheme.min_distance - 1)
+  if near.is_empty() { return :unknown }
+  :candidates(near.sorted_by(id => @wrong(symbols, id)).map(id => @match_for(symbols, id)))
+}
+
+fn CodeMap.match_for(self, reading: [Symbol], id: Size) -> Match<T> {
+  from self
+
+  Match { code: @spellings[id], value: @values[id], wrong: @wrong(reading, id) }
+}
 
 fn CodeMap.id_of(self, code: Str) -> Size? {
   symbols = @scheme.symbols(code)

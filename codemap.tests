@@ -47,3 +47,40 @@ test "a refusal says what's wrong" {
   expect refusal_text(parts(), "AAABBB") == "the code is the same as AAABBB"
   expect refusal_text(parts(), "CAABBB") == "the code differs from AAABBB in only 1 position"
 }
+
+// Writes a lookup's result on one line, with each code's count of wrong symbols in brackets.
+fn described<T: Owned + Shown>(found: Lookup<T>) -> Text {
+  match found {
+    :exact(entry) => "exact {entry.code}={entry.value} [{entry.wrong}]"
+    :corrected(entry) => "corrected {entry.code}={entry.value} [{entry.wrong}]"
+    :candidates(codes) => codes.map(each => "{each.code}={each.value} [{each.wrong}]").join(" or ")
+    :unknown => "unknown"
+    :wrong_length(lengths) => "{lengths}"
+  }
+}
+
+fn look_up_part(reading: Str) -> Text { described(parts().lookup(reading)) }
+
+test look_up_part {
+  "AAAAAA"  => "exact AAAAAA=bolt [0]"
+  "AAAAAB"  => "corrected AAAAAA=bolt [1]"
+  "AAAABB"  => "corrected AAABBB=nut [1]"
+  "XAABBB"  => "corrected AAABBB=nut [1]"
+  "XXAAAA"  => "AAAAAA=bolt [2]"
+  "AAAABC"  => "AAAAAA=bolt [2] or AAABBB=nut [2]"
+  "XXXAAA"  => "unknown"
+  "AAAAAAA" => "the code has 7 symbols, not 6"
+  ""        => "the code has 0 symbols, not 6"
+}
+
+test "a reading that's halfway between two codes isn't corrected to either" {
+  var map = CodeMap<Int>.new(length: 4, min_distance: 4)
+  map.insert("AAAA", 1)
+  map.insert("BBBB", 2)
+  expect described(map.lookup("AABB")) == "AAAA=1 [2] or BBBB=2 [2]"
+  expect described(map.lookup("BBAC")) == "BBBB=2 [2] or AAAA=1 [3]"
+}
+
+test "an empty map knows no reading" {
+  expect CodeMap<Int>.new(length: 2, min_distance: 1).lookup("AB") is :unknown
+}

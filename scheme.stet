@@ -22,3 +22,6 @@ pub fn Scheme.new(length: Size, min_distance: Size) -> Scheme fails SchemeError 
 
 // Returns a symbol for each character of the text.
 pub fn Scheme.symbols(self, text: Str) -> List<Symbol> { text.char_list().map(c => u32(c)) }
+
+// The most wrong symbols that are still fewer than half the minimum distance.
+pub fn Scheme.correctable(self) -> Size { (@min_distance - 1) / 2 }
