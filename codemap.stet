@@ -29,7 +29,7 @@ pub data Neighbor { code: Text, distance: Size }
 
 // What a reading turned out to be. It borrows from the map.
 pub type Lookup<T: Owned> =
-  // The reading is this entry's code.
+  // The reading is this entry's code, apart from look-alikes.
   | exact(Match<T>)
   // The reading is damaged, and this is the only entry that it could be.
   | corrected(Match<T>)
@@ -64,9 +64,12 @@ pub Refusal is Shown {
 
 // Makes an empty map for codes of `length` characters, any two of which have to differ in at least
 // `min_distance` positions.
-pub fn CodeMap.new(length: Size, min_distance: Size) -> CodeMap<T> fails SchemeError {
+//
+// Each text in `look_alikes` lists characters that count as the same symbol, as in ["0Oo", "1Il"].
+pub fn CodeMap.new(length: Size, min_distance: Size, look_alikes: [Str] = []) -> CodeMap<T>
+    fails SchemeError {
   CodeMap {
-    scheme: Scheme.new(length, min_distance),
+    scheme: Scheme.new(length, min_distance, look_alikes),
     index: Index.new(),
     spellings: [],
     values: [],

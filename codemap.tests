@@ -84,3 +84,19 @@ test "a reading that's halfway between two codes isn't corrected to either" {
 test "an empty map knows no reading" {
   expect CodeMap<Int>.new(length: 2, min_distance: 1).lookup("AB") is :unknown
 }
+
+test "look-alikes add no distance between codes" {
+  var map = CodeMap<Int>.new(length: 4, min_distance: 3, look_alikes: ["0O", "1Il"])
+  map.insert("O1AA", 1)
+  expect map.insert("0lAA", 2) fails :too_close(Neighbor { code: "O1AA", distance: 0 })
+  expect map.insert("0IBB", 2) fails :too_close(Neighbor { code: "O1AA", distance: 2 })
+  expect map.insert("I0BA", 2) succeeds
+}
+
+test "a look-alike isn't a wrong symbol, and the code comes back as it was stored" {
+  var map = CodeMap<Int>.new(length: 4, min_distance: 3, look_alikes: ["0OО", "1Il"])
+  map.insert("O1AA", 1)
+  expect map.get("0lAA") == 1
+  expect described(map.lookup("ОIAA")) == "exact O1AA=1 [0]"  // This has a Cyrillic O.
+  expect described(map.lookup("0lAX")) == "corrected O1AA=1 [1]"
+}

@@ -1,8 +1,12 @@
 // The settings that all of a map's codes share, and how they turn text into symbols.
 import ./distance { Symbol }
+import ./look_alikes { LookAlikes }
 
-pub type Scheme { pub readonly length: Size, pub readonly min_distance: Size }
-  where 1 <= min_distance <= length
+pub type Scheme {
+  pub readonly length: Size,
+  pub readonly min_distance: Size,
+  look_alikes: LookAlikes,
+} where 1 <= min_distance <= length
 
 // Why a map couldn't be made.
 pub type SchemeError = distance_out_of_range
@@ -15,13 +19,15 @@ pub SchemeError is Shown {
   }
 }
 
-pub fn Scheme.new(length: Size, min_distance: Size) -> Scheme fails SchemeError {
+pub fn Scheme.new(length: Size, min_distance: Size, groups: [Str]) -> Scheme fails SchemeError {
   if not (1 <= min_distance <= length) { fail :distance_out_of_range }
-  Scheme { length, min_distance }
+  Scheme { length, min_distance, look_alikes: LookAlikes.new(groups) }
 }
 
-// Returns a symbol for each character of the text.
-pub fn Scheme.symbols(self, text: Str) -> List<Symbol> { text.char_list().map(c => u32(c)) }
+// Returns a symbol for each character of the text. Look-alikes get the same one.
+pub fn Scheme.symbols(self, text: Str) -> List<Symbol> {
+  text.char_list().map(c => u32(@look_alikes.leader(c)))
+}
 
 // The most wrong symbols that are still fewer than half the minimum distance.
 pub fn Scheme.correctable(self) -> Size { (@min_distance - 1) / 2 }
