@@ -3,7 +3,7 @@
 
 pub module
 
-import ./distance { Symbol, count_wrong }
+import ./distance { Symbol, count_unreadable, count_wrong }
 import ./index { Index }
 import ./scheme { Scheme }
 
@@ -19,7 +19,7 @@ pub type CodeMap<T: Owned> {
 }
 
 // Why a code can't be stored.
-pub type Refusal = wrong_length(WrongLength) | too_close(Neighbor)
+pub type Refusal = wrong_length(WrongLength) | unreadable | too_close(Neighbor)
 
 // Both lengths are in characters.
 pub data WrongLength { expected: Size, found: Size }
@@ -53,6 +53,7 @@ pub Refusal is Shown {
   fn text(self) -> Text {
     match self {
       :wrong_length(lengths) => "{lengths}"
+      :unreadable => "the code has a position that's marked as unreadable"
       :too_close(neighbor) if neighbor.distance == 0 => "the code is the same as {neighbor.code}"
       :too_close(neighbor) => {
         positions = neighbor.distance.with_noun("position", "positions")
@@ -66,10 +67,15 @@ pub Refusal is Shown {
 // `min_distance` positions.
 //
 // Each text in `look_alikes` lists characters that count as the same symbol, as in ["0Oo", "1Il"].
-pub fn CodeMap.new(length: Size, min_distance: Size, look_alikes: [Str] = []) -> CodeMap<T>
-    fails SchemeError {
+// In a reading, the character `unreadable` marks a position that couldn't be read.
+pub fn CodeMap.new(
+  length: Size,
+  min_distance: Size,
+  look_alikes: [Str] = [],
+  unreadable: Char = '?',
+) -> CodeMap<T> fails SchemeError {
   CodeMap {
-    scheme: Scheme.new(length, min_distance, look_alikes),
+    scheme: Scheme.new(length, min_distance, look_alikes, unreadable),
     index: Index.new(),
     spellings: [],
     values: [],
@@ -93,6 +99,8 @@ pub fn CodeMap.refusal(self, code: Str) -> Refusal? {
     return :wrong_length(WrongLength { expected: @scheme.length, found: symbols.size })
   }
 
+  if count_unreadable(symbols) > 0 { return :unreadable }
+
   too_close = @index.within(symbols, @scheme.min_distance - 1)
   nearest = try too_close.min_by(id => @wrong(symbols, id))
   :too_close(Neighbor { code: @spellings[nearest], distance: @wrong(symbols, nearest) })
@@ -110,12 +118,21 @@ pub fn CodeMap.lookup(self, reading: Str) -> Lookup<T> {
     return :wrong_length(WrongLength { expected: @scheme.length, found: symbols.size })
   }
 
-  if @index.within(symbols, @scheme.correctable()) is [id] {
+  // Unreadable positions don't lower the number of wrong symbols that we allow for. If they did, a
+  // smudged reading with one slip could be corrected into another code that fits what's left.
+  unread = count_unreadable(symbols)
+  likely = @index.within(symbols, @scheme.correctable())
+  if likely is [id] {
     found = @match_for(symbols, id)
-    return if found.wrong == 0 { :exact(found) } else { :corrected(found) }
+    if found.wrong + unread == 0 { return :exact(found) }
+
+    // With more damage, it could as well be a code that fits beside this one, but isn't stored
+    // here.
+    if found.wrong + unread < @scheme.min_distance { return :corrected(found) }
   }
 
-  near = @index.within(symbols, @scheme.min_distance - 1)
+  reach = @scheme.min_distance - 1 - unread
+  near = if reach > @scheme.correctable() { @index.within(symbols, reach) } else { likely }
   if near.is_empty() { return :unknown }
   :candidates(near.sorted_by(id => @wrong(symbols, id)).map(id => @match_for(symbols, id)))
 }
@@ -128,7 +145,7 @@ fn CodeMap.match_for(self, reading: [Symbol], id: Size) -> Match<T> {
 
 fn CodeMap.id_of(self, code: Str) -> Size? {
   symbols = @scheme.symbols(code)
-  if symbols.size != @scheme.length { return none }
+  if symbols.size != @scheme.length or count_unreadable(symbols) > 0 { return none }
   @index.within(symbols, 0).first()
 }
 

@@ -68,6 +68,12 @@ test look_up_part {
   "XAABBB"  => "corrected AAABBB=nut [1]"
   "XXAAAA"  => "AAAAAA=bolt [2]"
   "AAAABC"  => "AAAAAA=bolt [2] or AAABBB=nut [2]"
+  "?AA?AA"  => "corrected AAAAAA=bolt [0]"
+  "?XABBB"  => "corrected AAABBB=nut [1]"
+  "???BBB"  => "AAABBB=nut [0]"
+  "AAA??B"  => "AAABBB=nut [0] or AAAAAA=bolt [1]"
+  "??????"  => "AAAAAA=bolt [0] or AAABBB=nut [0]"
+  "?XXAAA"  => "unknown"
   "XXXAAA"  => "unknown"
   "AAAAAAA" => "the code has 7 symbols, not 6"
   ""        => "the code has 0 symbols, not 6"
@@ -99,4 +105,23 @@ test "a look-alike isn't a wrong symbol, and the code comes back as it was store
   expect map.get("0lAA") == 1
   expect described(map.lookup("ОIAA")) == "exact O1AA=1 [0]"  // This has a Cyrillic O.
   expect described(map.lookup("0lAX")) == "corrected O1AA=1 [1]"
+}
+
+test "a code with an unreadable position can't be stored, and isn't a pattern for get" {
+  var map = parts()
+  expect map.insert("CCCCC?", "pin") fails :unreadable
+  expect refusal_text(map, "CCCCC?") == "the code has a position that's marked as unreadable"
+  expect map.get("AAAAA?") is none
+}
+
+test "another mark frees the question mark for use in codes" {
+  var map = CodeMap<Int>.new(length: 3, min_distance: 3, unreadable: '_')
+  map.insert("A??", 1)
+  expect described(map.lookup("A??")) == "exact A??=1 [0]"
+  expect described(map.lookup("_??")) == "corrected A??=1 [0]"
+}
+
+test "the mark can't be a look-alike" {
+  expect CodeMap<Int>.new(4, 3, look_alikes: ["0O", "7?"]) fails :mark_is_look_alike
+  expect CodeMap<Int>.new(4, 3, look_alikes: ["7?"], unreadable: '_') succeeds
 }

@@ -1,32 +1,40 @@
 // The settings that all of a map's codes share, and how they turn text into symbols.
-import ./distance { Symbol }
+import ./distance { Symbol, unreadable }
 import ./look_alikes { LookAlikes }
 
 pub type Scheme {
   pub readonly length: Size,
   pub readonly min_distance: Size,
   look_alikes: LookAlikes,
+  unreadable_mark: Char,
 } where 1 <= min_distance <= length
 
 // Why a map couldn't be made.
-pub type SchemeError = distance_out_of_range
+pub type SchemeError = distance_out_of_range | mark_is_look_alike
 
 pub SchemeError is Shown {
   fn text(self) -> Text {
     match self {
       :distance_out_of_range => "the minimum distance has to be from 1 to the length of a code"
+      :mark_is_look_alike => "the mark for an unreadable position can't be a look-alike"
     }
   }
 }
 
-pub fn Scheme.new(length: Size, min_distance: Size, groups: [Str]) -> Scheme fails SchemeError {
+pub fn Scheme.new(length: Size, min_distance: Size, groups: [Str], unreadable_mark: Char) -> Scheme
+    fails SchemeError {
   if not (1 <= min_distance <= length) { fail :distance_out_of_range }
-  Scheme { length, min_distance, look_alikes: LookAlikes.new(groups) }
+  if groups.any(group => group.char_list().has(unreadable_mark)) { fail :mark_is_look_alike }
+  Scheme { length, min_distance, look_alikes: LookAlikes.new(groups), unreadable_mark }
 }
 
 // Returns a symbol for each character of the text. Look-alikes get the same one.
 pub fn Scheme.symbols(self, text: Str) -> List<Symbol> {
-  text.char_list().map(c => u32(@look_alikes.leader(c)))
+  text.char_list().map(character => @symbol(character))
+}
+
+fn Scheme.symbol(self, character: Char) -> Symbol {
+  if character == @unreadable_mark { unreadable } else { u32(@look_alikes.leader(character)) }
 }
 
 // The most wrong symbols that are still fewer than half the minimum distance.
