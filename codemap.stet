@@ -14,8 +14,8 @@ pub type CodeMap<T: Owned> {
   scheme: Scheme,
   index: Index,
   spellings: List<Text>,
-  values: List<T>,
-  pub readonly size: Size,
+  values: List<T?>,         // A retired code's value is none.
+  pub readonly size: Size,  // The number of live codes.
 }
 
 // Why a code can't be stored.
@@ -25,7 +25,7 @@ pub type Refusal = wrong_length(WrongLength) | unreadable | too_close(Neighbor)
 pub data WrongLength { expected: Size, found: Size }
 
 // The stored code that's nearest to a refused one. Its distance is 0 if they're the same code.
-pub data Neighbor { code: Text, distance: Size }
+pub data Neighbor { code: Text, distance: Size, is_retired: Bool }
 
 // What a reading turned out to be. It borrows from the map.
 pub type Lookup<T: Owned> =
@@ -33,15 +33,20 @@ pub type Lookup<T: Owned> =
   | exact(Match<T>)
   // The reading is damaged, and this is the only entry that it could be.
   | corrected(Match<T>)
+  // The only code that the reading could be is this one, which has been retired.
+  | retired(Str)
   // The reading is too damaged to be sure. These are the codes that it may be, with the fewest
   // wrong symbols first, and then the oldest. Even if there's only one, someone should confirm it.
-  | candidates(List<Match<T>>)
+  | candidates(List<Candidate<T>>)
   // No stored code is near the reading.
   | unknown
   | wrong_length(WrongLength)
 
 // `code` is spelled as it was stored, and `wrong` counts the reading's symbols that contradict it.
 pub data Match<T: Owned> { code: Str, value: read T, wrong: Size }
+
+// Like a Match, but the code may be retired, and then its value is none.
+pub data Candidate<T: Owned> { code: Str, value: read T?, wrong: Size }
 
 pub WrongLength is Shown {
   fn text(self) -> Text {
@@ -54,13 +59,17 @@ pub Refusal is Shown {
     match self {
       :wrong_length(lengths) => "{lengths}"
       :unreadable => "the code has a position that's marked as unreadable"
-      :too_close(neighbor) if neighbor.distance == 0 => "the code is the same as {neighbor.code}"
+      :too_close(neighbor) if neighbor.distance == 0 => "the code is the same as {neighbor.name()}"
       :too_close(neighbor) => {
         positions = neighbor.distance.with_noun("position", "positions")
-        "the code differs from {neighbor.code} in only {positions}"
+        "the code differs from {neighbor.name()} in only {positions}"
       }
     }
   }
+}
+
+fn Neighbor.name(self) -> Text {
+  if @is_retired { "the retired code {@code}" } else { @code }
 }
 
 // Makes an empty map for codes of `length` characters, any two of which have to differ in at least
@@ -103,11 +112,24 @@ pub fn CodeMap.refusal(self, code: Str) -> Refusal? {
 
   too_close = @index.within(symbols, @scheme.min_distance - 1)
   nearest = try too_close.min_by(id => @wrong(symbols, id))
-  :too_close(Neighbor { code: @spellings[nearest], distance: @wrong(symbols, nearest) })
+  :too_close(Neighbor {
+    code: @spellings[nearest],
+    distance: @wrong(symbols, nearest),
+    is_retired: @values[nearest] is none,
+  })
 }
 
-// Returns a code's value, which you can change in place. It corrects nothing.
-pub fn CodeMap.get(self, code: Str) -> edit T? { @values[try @id_of(code)] }
+// Returns a live code's value, which you can change in place. It corrects nothing.
+pub fn CodeMap.get(self, code: Str) -> edit T? { try @values[try @id_of(code)] }
+
+// Takes a live code out of use for good, and returns its value. The code goes on keeping others at
+// a distance. Like `get`, this corrects nothing, and returns none for any other text.
+pub fn CodeMap.retire(edit self, code: Str) -> T? {
+  id = try @id_of(code)
+  value = try @values[id].take()
+  @size -= 1
+  value
+}
 
 // Works out which entry a typed or scanned code stands for.
 pub fn CodeMap.lookup(self, reading: Str) -> Lookup<T> {
@@ -123,24 +145,27 @@ pub fn CodeMap.lookup(self, reading: Str) -> Lookup<T> {
   unread = count_unreadable(symbols)
   likely = @index.within(symbols, @scheme.correctable())
   if likely is [id] {
-    found = @match_for(symbols, id)
-    if found.wrong + unread == 0 { return :exact(found) }
+    wrong = @wrong(symbols, id)
 
     // With more damage, it could as well be a code that fits beside this one, but isn't stored
     // here.
-    if found.wrong + unread < @scheme.min_distance { return :corrected(found) }
+    if wrong + unread < @scheme.min_distance {
+      value = @values[id] else return :retired(@spellings[id])
+      found = Match { code: @spellings[id], value, wrong }
+      return if wrong + unread == 0 { :exact(found) } else { :corrected(found) }
+    }
   }
 
   reach = @scheme.min_distance - 1 - unread
   near = if reach > @scheme.correctable() { @index.within(symbols, reach) } else { likely }
   if near.is_empty() { return :unknown }
-  :candidates(near.sorted_by(id => @wrong(symbols, id)).map(id => @match_for(symbols, id)))
+  :candidates(near.sorted_by(id => @wrong(symbols, id)).map(id => @candidate(symbols, id)))
 }
 
-fn CodeMap.match_for(self, reading: [Symbol], id: Size) -> Match<T> {
+fn CodeMap.candidate(self, reading: [Symbol], id: Size) -> Candidate<T> {
   from self
 
-  Match { code: @spellings[id], value: @values[id], wrong: @wrong(reading, id) }
+  Candidate { code: @spellings[id], value: @values[id], wrong: @wrong(reading, id) }
 }
 
 fn CodeMap.id_of(self, code: Str) -> Size? {

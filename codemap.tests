@@ -21,23 +21,23 @@ test "get finds only the very code, and can change its value" {
 
 test "a code is accepted at the minimum distance, and refused below it" {
   var map = parts()
-  expect map.insert("CCAAAA", "pin") fails :too_close(Neighbor { code: "AAAAAA", distance: 2 })
-  expect map.insert("AAAAAA", "pin") fails :too_close(Neighbor { code: "AAAAAA", distance: 0 })
+  expect map.insert("CCAAAA", "pin") fails :too_close(Neighbor { code: "AAAAAA", distance: 2, .. })
+  expect map.insert("AAAAAA", "pin") fails :too_close(Neighbor { code: "AAAAAA", distance: 0, .. })
   expect map.size == 2 and map.get("AAAAAA") == "bolt" and map.get("CCAAAA") is none
   map.insert("CCCAAA", "pin")
   expect map.size == 3 and map.get("CCCAAA") == "pin"
 }
 
 test "a refusal names the nearest code, or the oldest of the nearest" {
-  expect parts().refusal("AAAABB") is :too_close(Neighbor { code: "AAABBB", distance: 1 })
-  expect parts().refusal("AAAABC") is :too_close(Neighbor { code: "AAAAAA", distance: 2 })
+  expect parts().refusal("AAAABB") is :too_close(Neighbor { code: "AAABBB", distance: 1, .. })
+  expect parts().refusal("AAAABC") is :too_close(Neighbor { code: "AAAAAA", distance: 2, .. })
 }
 
 test "length is counted in characters" {
   var map = CodeMap<Int>.new(length: 2, min_distance: 2)
   map.insert("é字", 1)
   expect map.insert("é", 2) fails :wrong_length(WrongLength { expected: 2, found: 1 })
-  expect map.insert("e字", 2) fails :too_close(Neighbor { code: "é字", distance: 1 })
+  expect map.insert("e字", 2) fails :too_close(Neighbor { code: "é字", distance: 1, .. })
 }
 
 fn refusal_text(map: CodeMap<Text>, code: Str) -> Text? { map.refusal(code).map(why => "{why}") }
@@ -53,10 +53,16 @@ fn described<T: Owned + Shown>(found: Lookup<T>) -> Text {
   match found {
     :exact(entry) => "exact {entry.code}={entry.value} [{entry.wrong}]"
     :corrected(entry) => "corrected {entry.code}={entry.value} [{entry.wrong}]"
-    :candidates(codes) => codes.map(each => "{each.code}={each.value} [{each.wrong}]").join(" or ")
+    :retired(code) => "retired {code}"
+    :candidates(codes) => codes.map(described_candidate).join(" or ")
     :unknown => "unknown"
     :wrong_length(lengths) => "{lengths}"
   }
+}
+
+fn described_candidate<T: Owned + Shown>(candidate: Candidate<T>) -> Text {
+  value = candidate.value else return "retired {candidate.code} [{candidate.wrong}]"
+  "{candidate.code}={value} [{candidate.wrong}]"
 }
 
 fn look_up_part(reading: Str) -> Text { described(parts().lookup(reading)) }
@@ -94,8 +100,8 @@ test "an empty map knows no reading" {
 test "look-alikes add no distance between codes" {
   var map = CodeMap<Int>.new(length: 4, min_distance: 3, look_alikes: ["0O", "1Il"])
   map.insert("O1AA", 1)
-  expect map.insert("0lAA", 2) fails :too_close(Neighbor { code: "O1AA", distance: 0 })
-  expect map.insert("0IBB", 2) fails :too_close(Neighbor { code: "O1AA", distance: 2 })
+  expect map.insert("0lAA", 2) fails :too_close(Neighbor { code: "O1AA", distance: 0, .. })
+  expect map.insert("0IBB", 2) fails :too_close(Neighbor { code: "O1AA", distance: 2, .. })
   expect map.insert("I0BA", 2) succeeds
 }
 
@@ -124,4 +130,32 @@ test "another mark frees the question mark for use in codes" {
 test "the mark can't be a look-alike" {
   expect CodeMap<Int>.new(4, 3, look_alikes: ["0O", "7?"]) fails :mark_is_look_alike
   expect CodeMap<Int>.new(4, 3, look_alikes: ["7?"], unreadable: '_') succeeds
+}
+
+test "retire hands back the value once, and only for the very code" {
+  var map = parts()
+  expect map.retire(each("AAAAAB", "AAAAA?", "AAAAA")) is none and map.size == 2
+  expect map.retire("AAAAAA") == "bolt"
+  expect map.retire("AAAAAA") is none
+  expect map.size == 1 and map.get("AAAAAA") is none and map.get("AAABBB") == "nut"
+}
+
+test "a retired code can't be used again, and keeps others away" {
+  var map = parts()
+  _ = map.retire("AAAAAA")
+  expect refusal_text(map, "AAAAAA") == "the code is the same as the retired code AAAAAA"
+  expect map.insert("CCAAAA", "pin") fails :too_close(Neighbor {
+    code: "AAAAAA",
+    distance: 2,
+    is_retired: true,
+  })
+}
+
+test "a reading of a retired code isn't corrected into the live one beside it" {
+  var map = parts()
+  _ = map.retire("AAAAAA")
+  expect described(map.lookup(each("AAAAAA", "AAAAAB", "?AAAAA"))) == "retired AAAAAA"
+
+  // With one slip and two smudges, all that's left of it fits the live code.
+  expect described(map.lookup("AAA??B")) == "AAABBB=nut [0] or retired AAAAAA [1]"
 }
