@@ -48,6 +48,9 @@ pub data Match<T: Owned> { code: Str, value: read T, wrong: Size }
 // Like a Match, but the code may be retired, and then its value is none.
 pub data Candidate<T: Owned> { code: Str, value: read T?, wrong: Size }
 
+// A stored code, whose value is none if it's retired.
+pub data Entry<T: Owned> { code: Str, value: read T? }
+
 pub WrongLength is Shown {
   fn text(self) -> Text {
     "the code has {@found.with_noun("symbol", "symbols")}, not {@expected}"
@@ -93,12 +96,17 @@ pub fn CodeMap.new(
 }
 
 // Stores a value under a new code. If the code is refused, nothing changes.
-pub fn CodeMap.insert(edit self, code: Str, take value: T) fails Refusal {
+pub fn CodeMap.insert(edit self, code: Str, take value: T) fails Refusal { @store(code, value) }
+
+// Stores a new code that's retired from the start, as when you load a map that you saved.
+pub fn CodeMap.insert_retired(edit self, code: Str) fails Refusal { @store(code, none) }
+
+fn CodeMap.store(edit self, code: Str, take value: T?) fails Refusal {
   if @refusal(code) is some(reason) { fail reason }
   @index.add(@scheme.symbols(code))
   @spellings.push(code)
+  if value is not none { @size += 1 }
   @values.push(value)
-  @size += 1
 }
 
 // Says why `insert` would refuse a code, or returns none if it would accept it.
@@ -129,6 +137,11 @@ pub fn CodeMap.retire(edit self, code: Str) -> T? {
   value = try @values[id].take()
   @size -= 1
   value
+}
+
+// Lists every code, oldest first. Save the retired ones too, or they'll lose their protection.
+pub fn CodeMap.entries(self) -> List<Entry<T>> {
+  List.filled_by(@spellings.size, id => Entry { code: @spellings[id], value: @values[id] })
 }
 
 // Works out which entry a typed or scanned code stands for.

@@ -159,3 +159,26 @@ test "a reading of a retired code isn't corrected into the live one beside it" {
   // With one slip and two smudges, all that's left of it fits the live code.
   expect described(map.lookup("AAA??B")) == "AAABBB=nut [0] or retired AAAAAA [1]"
 }
+
+test "a map that's rebuilt from its entries still has its retired codes" {
+  var map = parts()
+  _ = map.retire("AAAAAA")
+
+  var rebuilt = CodeMap<Text>.new(length: 6, min_distance: 3)
+  for entry in map.entries() {
+    match entry.value {
+      some(value) => rebuilt.insert(entry.code, value)
+      none => rebuilt.insert_retired(entry.code)
+    }
+  }
+
+  expect rebuilt.size == 1 and rebuilt.get("AAABBB") == "nut"
+  expect rebuilt.entries().map(entry => entry.code) == ["AAAAAA", "AAABBB"]
+  expect described(rebuilt.lookup("AAAAAB")) == "retired AAAAAA"
+}
+
+test "a code that starts out retired has to keep its distance too" {
+  var map = parts()
+  expect map.insert_retired("CAABBB") fails :too_close(Neighbor { code: "AAABBB", .. })
+  expect map.entries().size == 2
+}
