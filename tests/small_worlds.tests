@@ -1,0 +1,59 @@
+// Fills a small map until no more codes fit, and then tries every possible reading of every code.
+import codemap { CodeMap }
+
+const length = 5
+
+fn all_texts(characters: Str) -> List<Text> {
+  var texts: List<Text> = [""]
+  for _ in 0..length {
+    texts = texts.flat_map(start => characters.char_list().map(last => "{start}{last}"))
+  }
+
+  texts
+}
+
+fn wrong_symbols(reading: Str, code: Str) -> Int {
+  var wrong = 0
+  for at, byte in reading.bytes { wrong += Int(byte != '?' and byte != code[at]) }
+  wrong
+}
+
+// Every third code is retired. A live code's value is the code itself.
+fn full_map(min_distance: Size) -> CodeMap<Text> {
+  var map = CodeMap<Text>.new(length, min_distance), stored = 0
+  for code in all_texts("ABC") {
+    map.insert(code, code) catch _ { continue }
+    stored += 1
+    if stored % 3 == 0 { _ = map.retire(code) }
+  }
+
+  map
+}
+
+test "a full map's codes are all far enough apart, and leave room for no other" {
+  min_distance = each(1..=length)
+  map = full_map(min_distance)
+  entries = map.entries()
+  for text in all_texts("ABC") {
+    close = entries.count(entry => wrong_symbols(text, entry.code) < min_distance)
+    expect if entries.any(entry => entry.code == text) { close == 1 } else { close >= 1 }
+  }
+}
+
+test "no slight misreading gets another code's entry, or misses its own" {
+  min_distance = each(1..=length)
+  map = full_map(min_distance)
+  entries = map.entries()
+  for reading in all_texts("ABC?") {
+    found = map.lookup(reading)
+    for own in entries {
+      if 2 * wrong_symbols(reading, own.code) >= min_distance { continue }
+      expect match found {
+        :exact(entry) | :corrected(entry) => entry.value == own.code and own.value is not none
+        :retired(code) => code == own.code and own.value is none
+        :candidates(codes) => reading.has('?') and codes.any(other => other.code == own.code)
+        :unknown | :wrong_length(_) => false
+      }
+    }
+  }
+}
