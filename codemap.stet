@@ -88,7 +88,7 @@ pub fn CodeMap.new(
 ) -> CodeMap<T> fails SchemeError {
   CodeMap {
     scheme: Scheme.new(length, min_distance, look_alikes, unreadable),
-    index: Index.new(),
+    index: Index.new(length, min_distance),
     spellings: [],
     values: [],
     size: 0,

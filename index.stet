@@ -1,16 +1,62 @@
-// Finds the stored codes that are close to a reading.
+// Finds the stored codes that are close to a reading, by comparing it with just those that share
+// one of its segments.
 import ./distance { Symbol, count_wrong }
+import ./segments { Layout, Segment }
 
 // A code's id is its position in `codes`. Codes are never removed, so an id never changes.
-pub type Index { pub readonly codes: List<List<Symbol>> }
+pub type Index {
+  pub readonly codes: List<List<Symbol>>,
+  layout: Layout,
+  buckets: Map<u64, List<Size>>,  // For each hash, the ids of the codes that have such a segment.
+}
 
-pub fn Index.new() -> Index { Index { codes: [] } }
+// A search is quick if it allows fewer wrong symbols than the reading has readable segments.
+pub fn Index.new(length: Size, segment_count: Size) -> Index {
+  require segment_count >= 1
 
-pub fn Index.add(edit self, take code: List<Symbol>) { @codes.push(code) }
+  Index { codes: [], layout: Layout.interleaved(length, segment_count), buckets: Map() }
+}
+
+pub fn Index.add(edit self, take code: List<Symbol>) {
+  for segment in @layout.split(code) { @buckets.get_or_insert(segment.hash, []).push(@codes.size) }
+  @codes.push(code)
+}
 
 // Returns the ids of the codes from which the reading has at most `max_wrong` wrong symbols, in
 // increasing order.
 pub fn Index.within(self, reading: [Symbol], max_wrong: Size) -> List<Size> {
+  segments = @layout.split(reading)
+  readable = @readable_by_rarity(segments)
+  if readable.size <= max_wrong { return @scan(reading, max_wrong) }
+
+  var found = List<Size>()
+  for number in readable[..max_wrong + 1] {
+    for id in @bucket(segments[number].hash) {
+      if count_wrong(reading, @codes[id]) <= max_wrong { found.push(id) }
+    }
+  }
+
+  found.sort()
+  found.dedup()
+  found
+}
+
+// Returns the numbers of the readable segments, starting with the one that the fewest codes share.
+fn Index.readable_by_rarity(self, segments: [Segment]) -> List<Size> {
+  var numbers = List<Size>()
+  for number, segment in segments {
+    if segment.is_readable { numbers.push(number) }
+  }
+
+  numbers.sorted_by(number => @bucket(segments[number].hash).size)
+}
+
+fn Index.bucket(self, hash: u64) -> [Size] {
+  if @buckets.get(hash) is some(ids) { ids } else { [] }
+}
+
+// Does the job of `within` by looking at every code.
+fn Index.scan(self, reading: [Symbol], max_wrong: Size) -> List<Size> {
   var found = List<Size>()
   for id, code in @codes {
     if count_wrong(reading, code) <= max_wrong { found.push(id) }

@@ -1,0 +1,82 @@
+// Fills maps with random codes of several shapes, times them, and checks each answer. The argument
+// is the number of codes in each map.
+import codemap { CodeMap, Lookup }
+import random
+
+const alphabet = "0123456789ABCDEFGHJKMNPQRSTVWXYZ"
+
+// In a pattern, # stands for a random character.
+const shapes: List<(Str, Size)> = [
+  ("########", 3),
+  ("INV-2027-########", 3),
+  ("###-###-###", 4),
+  ("####-####-####", 5),
+]
+
+fn random_code(edit rng: random.Rng, pattern: Str) -> Text {
+  var code = ""
+  for byte in pattern.bytes {
+    code.push_char(Char(if byte == '#' { alphabet[rng.below(alphabet.size)] } else { byte }))
+  }
+
+  code
+}
+
+// Replaces `count` different positions with `character`.
+fn damaged(edit rng: random.Rng, code: Str, count: Size, character: Char) -> Text {
+  var characters = code.char_list(), positions = List.filled_by(code.size, at => at)
+  rng.shuffle(edit positions)
+  for at in positions[..count] { characters[at] = character }
+  characters.map(each => "{each}").join("")
+}
+
+fn leads_to(found: Lookup<Int>, number: Int) -> Bool {
+  match found {
+    :exact(entry) | :corrected(entry) => entry.value == number
+    :candidates(codes) => codes.any(candidate => candidate.value == number)
+    :retired(_) | :unknown | :wrong_length(_) => false
+  }
+}
+
+// Returns the mean time of a lookup, for readings of the map's first codes.
+fn time_lookups(map: CodeMap<Int>, readings: [Text]) -> Text {
+  start = Clock.monotonic()
+  for number, reading in readings {
+    if not leads_to(map.lookup(reading), number) { panic("a reading lost its entry") }
+  }
+
+  micros = F64((Clock.monotonic() - start).micros()) / F64(readings.size)
+  "{micros.to_fixed(1)}us"
+}
+
+fn measure(pattern: Str, min_distance: Size, count: Size) {
+  var rng = random.new(1), map = CodeMap<Int>.new(pattern.size, min_distance)
+  start = Clock.monotonic()
+  while map.size < count {
+    map.insert(random_code(edit rng, pattern), map.size) catch _ {}
+  }
+
+  Console.print("{pattern}, {min_distance} apart: filled in {Clock.monotonic() - start}")
+
+  codes = map.entries().first_items(500).map(entry => "{entry.code}")
+  Console.print("  exact: {time_lookups(map, codes)}")
+  for (name, positions, character) in [
+    ("wrong", (min_distance - 1) / 2, '!'),
+    ("unreadable", 1, '?'),
+    ("unreadable", min_distance, '?'),
+  ] {
+    readings = codes.map(code => damaged(edit rng, code, positions, character))
+    Console.print("  {positions} {name}: {time_lookups(map, readings)}")
+  }
+}
+
+fn main() -> u8 {
+  arguments = Env.args()
+  if arguments is [argument] and argument.to_int() is some(count) and 1 <= count <= 1_000_000 {
+    for (pattern, min_distance) in shapes { measure(pattern, min_distance, count) }
+    return 0
+  }
+
+  Log.line("give the number of codes, from 1 to 1000000")
+  2
+}

@@ -1,0 +1,27 @@
+import random
+import ./distance { unreadable }
+
+type Length = Int where 1 <= it <= 20
+
+// The codes aren't kept apart here, so buckets are crowded and most searches find several.
+test "a search finds just the codes that a plain comparison does" (length: Length, seed: u64) {
+  var rng = random.new(seed)
+  segment_count = 1 + rng.below(length)
+  var index = Index.new(length, segment_count)
+  for _ in 0..70 {
+    index.add(List.filled_by(length, _ => u32(rng.below(2))))
+
+    var reading = copy index.codes[rng.below(index.codes.size)]
+    for _ in 0..rng.below(length) {
+      reading[rng.below(length)] = [0, 1, unreadable][rng.below(3)]
+    }
+
+    max_wrong = rng.below(segment_count + 1)
+    var expected = List<Size>()
+    for id, code in index.codes {
+      if count_wrong(reading, code) <= max_wrong { expected.push(id) }
+    }
+
+    expect index.within(reading, max_wrong) == expected
+  }
+}
