@@ -14,12 +14,25 @@ pub type Index {
 pub fn Index.new(length: Size, segment_count: Size) -> Index {
   require segment_count >= 1
 
-  Index { codes: [], layout: Layout.interleaved(length, segment_count), buckets: Map() }
+  Index { codes: [], layout: Layout.balanced(length, segment_count, []), buckets: Map() }
 }
 
 pub fn Index.add(edit self, take code: List<Symbol>) {
-  for segment in @layout.split(code) { @buckets.get_or_insert(segment.hash, []).push(@codes.size) }
+  file(edit @buckets, @layout.split(code), @codes.size)
   @codes.push(code)
+
+  // Doing this each time that the size doubles adds only a constant cost to the average insert.
+  if @codes.size.count_ones() == 1 { @rebalance() }
+}
+
+fn Index.rebalance(edit self) {
+  @layout = Layout.balanced(@layout.segment_at.size, @layout.count, @codes)
+  @buckets.clear()
+  for id, code in @codes { file(edit @buckets, @layout.split(code), id) }
+}
+
+fn file(edit buckets: Map<u64, List<Size>>, segments: [Segment], id: Size) {
+  for segment in segments { buckets.get_or_insert(segment.hash, []).push(id) }
 }
 
 // Returns the ids of the codes from which the reading has at most `max_wrong` wrong symbols, in

@@ -25,3 +25,14 @@ test "a search finds just the codes that a plain comparison does" (length: Lengt
     expect index.within(reading, max_wrong) == expected
   }
 }
+
+// In a pattern, # stands for one of 32 symbols.
+test "prefixes and hyphens don't crowd a bucket" {
+  (pattern, segment_count) = each(("##-##-##", 3), ("###-###-###", 4), ("INV-2027-######", 3))
+  var rng = random.new(1), index = Index.new(pattern.size, segment_count)
+  for _ in 0..1000 {
+    index.add(pattern.bytes.map(byte => if byte == '#' { u32(rng.below(32)) } else { u32(byte) }))
+  }
+
+  expect index.buckets.all((_, ids) => ids.size <= 12)
+}

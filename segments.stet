@@ -10,11 +10,34 @@ pub data Layout { count: Size, segment_at: List<Size> }
 
 pub data Segment { hash: u64, is_readable: Bool }
 
-// Deals the positions out in turn, so that a prefix that all codes share doesn't fill a segment.
-pub fn Layout.interleaved(length: Size, count: Size) -> Layout {
+// Shares out the positions so that every segment tells these codes apart about equally well. A
+// fixed layout could give one segment nothing but a common prefix or hyphens, and then an insert
+// would have to look at every code. The choice only affects speed.
+pub fn Layout.balanced(length: Size, count: Size, codes: [List<Symbol>]) -> Layout {
   require count >= 1
 
-  Layout { count, segment_at: List.filled_by(length, at => at % count) }
+  information = List.filled_by(length, at => information_at(codes, at))
+  var segment_at = List.filled(length, Size(0)), totals = List.filled(count, 0.0)
+  for at in List.filled_by(length, at => Size(at)).sorted_by(at => -information[at]) {
+    poorest = totals.find_min_by(total => total) else panic("a layout has at least one segment")
+    segment_at[at] = poorest
+    totals[poorest] += information[at]
+  }
+
+  Layout { count, segment_at }
+}
+
+// How well a position tells codes apart: the negative logarithm of the chance that two of them have
+// the same symbol there.
+fn information_at(codes: [List<Symbol>], at: Size) -> F64 {
+  if codes.is_empty() { return 0.0 }
+
+  var counts = Map<Symbol, Int>()
+  for code in codes { counts.increment(code[at]) }
+
+  var chance = 0.0
+  for _, count in counts { chance += (F64(count) / F64(codes.size)).powi(2) }
+  -chance.ln()
 }
 
 pub fn Layout.split(self, symbols: [Symbol]) -> List<Segment> {
