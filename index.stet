@@ -2,13 +2,16 @@
 // one of its segments.
 import ./distance { Symbol, count_wrong }
 import ./segments { Layout, Segment }
+import ./sketch { Sketch }
 
 // A code's id is its position in `codes`. Codes are never removed, so an id never changes.
-pub type Index {
-  pub readonly codes: List<List<Symbol>>,
-  layout: Layout,
-  buckets: Map<u64, List<Size>>,  // For each hash, the ids of the codes that have such a segment.
-}
+pub type Index { pub readonly codes: List<List<Symbol>>, layout: Layout, buckets: Buckets }
+
+// For each hash, the codes that have such a segment.
+type Buckets = Map<u64, List<Posting>>
+
+// With the sketch at hand, a search seldom has to fetch the code from elsewhere in memory.
+type Posting { id: Size, sketch: Sketch }
 
 // A search is quick if it allows fewer wrong symbols than the reading has readable segments.
 pub fn Index.new(length: Size, segment_count: Size) -> Index {
@@ -18,7 +21,7 @@ pub fn Index.new(length: Size, segment_count: Size) -> Index {
 }
 
 pub fn Index.add(edit self, take code: List<Symbol>) {
-  file(edit @buckets, @layout.split(code), @codes.size)
+  file(edit @buckets, @layout, code, @codes.size)
   @codes.push(code)
 
   // Doing this each time that the size doubles adds only a constant cost to the average insert.
@@ -28,11 +31,12 @@ pub fn Index.add(edit self, take code: List<Symbol>) {
 fn Index.rebalance(edit self) {
   @layout = Layout.balanced(@layout.segment_at.size, @layout.count, @codes)
   @buckets.clear()
-  for id, code in @codes { file(edit @buckets, @layout.split(code), id) }
+  for id, code in @codes { file(edit @buckets, @layout, code, id) }
 }
 
-fn file(edit buckets: Map<u64, List<Size>>, segments: [Segment], id: Size) {
-  for segment in segments { buckets.get_or_insert(segment.hash, []).push(id) }
+fn file(edit buckets: Buckets, layout: Layout, code: [Symbol], id: Size) {
+  posting = Posting { id, sketch: Sketch.new(code) }
+  for segment in layout.split(code) { buckets.get_or_insert(segment.hash, []).push(posting) }
 }
 
 // Returns the ids of the codes from which the reading has at most `max_wrong` wrong symbols, in
@@ -42,10 +46,12 @@ pub fn Index.within(self, reading: [Symbol], max_wrong: Size) -> List<Size> {
   readable = @readable_by_rarity(segments)
   if readable.size <= max_wrong { return @scan(reading, max_wrong) }
 
+  sketch = Sketch.new(reading)
   var found = List<Size>()
   for number in readable[..max_wrong + 1] {
-    for id in @bucket(segments[number].hash) {
-      if count_wrong(reading, @codes[id]) <= max_wrong { found.push(id) }
+    for posting in @bucket(segments[number].hash) {
+      if sketch.least_wrong(posting.sketch) > max_wrong { continue }
+      if count_wrong(reading, @codes[posting.id]) <= max_wrong { found.push(posting.id) }
     }
   }
 
@@ -64,8 +70,8 @@ fn Index.readable_by_rarity(self, segments: [Segment]) -> List<Size> {
   numbers.sorted_by(number => @bucket(segments[number].hash).size)
 }
 
-fn Index.bucket(self, hash: u64) -> [Size] {
-  if @buckets.get(hash) is some(ids) { ids } else { [] }
+fn Index.bucket(self, hash: u64) -> [Posting] {
+  if @buckets.get(hash) is some(postings) { postings } else { [] }
 }
 
 // Does the job of `within` by looking at every code.

@@ -34,5 +34,5 @@ test "prefixes and hyphens don't crowd a bucket" {
     index.add(pattern.bytes.map(byte => if byte == '#' { u32(rng.below(32)) } else { u32(byte) }))
   }
 
-  expect index.buckets.all((_, ids) => ids.size <= 12)
+  expect index.buckets.all((_, postings) => postings.size <= 12)
 }
