@@ -6,12 +6,36 @@ pub type Symbol = u32
 // No character has this code point.
 pub const unreadable: Symbol = 0xffff_ffff
 
-// Counts the positions at which a reading contradicts a code. An unreadable one never does.
+// A reading contradicts a code where it has a different symbol. An unreadable one never does.
+pub spec fn is_wrong_at(reading: [Symbol], code: [Symbol], at: Int) -> Bool {
+  0 <= at < min(reading.size, code.size) and reading[at] != unreadable and reading[at] != code[at]
+}
+
+// The number of wrong symbols in the positions before `end`.
+pub spec fn wrong_before(reading: [Symbol], code: [Symbol], end: Int) -> Int {
+  claim 0 <= result <= max(end, 0)
+  claim (result == 0) == every at in 0..end { not is_wrong_at(reading, code, at) }
+
+  if end <= 0 { return 0 }
+  wrong_before(reading, code, end - 1) + Int(is_wrong_at(reading, code, end - 1))
+}
+
+// Between two codes, this is the number of positions in which they differ.
+pub spec fn wrong_symbols(reading: [Symbol], code: [Symbol]) -> Int {
+  wrong_before(reading, code, reading.size)
+}
+
 pub fn count_wrong(reading: [Symbol], code: [Symbol]) -> Size {
   require reading.size == code.size
+  claim result == wrong_symbols(reading, code)
 
   var wrong: Size = 0
-  for at, symbol in reading { wrong += Int(symbol != unreadable and symbol != code[at]) }
+  for at, symbol in reading {
+    invariant wrong == wrong_before(reading, code, at)
+
+    wrong += Int(symbol != unreadable and symbol != code[at])
+  }
+
   wrong
 }
 

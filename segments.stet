@@ -2,7 +2,7 @@
 //
 // A wrong symbol spoils only one segment. So if a reading has at most n wrong symbols, then of any
 // n + 1 readable segments, at least one has the same hash as the code's.
-import ./distance { Symbol, unreadable }
+import ./distance { Symbol, is_wrong_at, unreadable, wrong_before, wrong_symbols }
 
 // Says which of `count` segments each position belongs to.
 pub data Layout { count: Size, segment_at: List<Size> }
@@ -15,6 +15,7 @@ pub data Segment { hash: u64, is_readable: Bool }
 // would have to look at every code. The choice only affects speed.
 pub fn Layout.balanced(length: Size, count: Size, codes: [List<Symbol>]) -> Layout {
   require count >= 1
+  claim result.count == count and result.segment_at.size == length
 
   information = List.filled_by(length, at => information_at(codes, at))
   var segment_at = List.filled(length, Size(0)), totals = List.filled(count, 0.0)
@@ -42,9 +43,14 @@ fn information_at(codes: [List<Symbol>], at: Size) -> F64 {
 
 pub fn Layout.split(self, symbols: [Symbol]) -> List<Segment> {
   require symbols.size == @segment_at.size
+  claim result.size == @count
+  claim every number, segment in result { segment == @segment(symbols, number) }
 
   var segments = List.filled_by(@count, number => Segment.empty(number))
   for at, symbol in symbols {
+    invariant segments.size == @count
+    invariant every each in 0..@count { segments[each] == @segment_before(symbols, each, at) }
+
     number = @segment_at[at]
     segments[number] = segments[number].extended(symbol)
   }
@@ -59,5 +65,75 @@ fn Segment.extended(self, symbol: Symbol) -> Segment {
   Segment {
     hash: @hash *% 0x9e37_79b9_7f4a_7c15 +% u64(symbol),
     is_readable: @is_readable and symbol != unreadable,
+  }
+}
+
+pub spec fn Layout.segment(self, symbols: [Symbol], number: Size) -> Segment {
+  @segment_before(symbols, number, symbols.size)
+}
+
+// The part of a segment that's in the positions before `end`.
+spec fn Layout.segment_before(self, symbols: [Symbol], number: Size, end: Int) -> Segment {
+  if end <= 0 { return Segment.empty(number) }
+  before = @segment_before(symbols, number, end - 1)
+  if end <= symbols.size and @segment_at.get(end - 1) == number {
+    before.extended(symbols[end - 1])
+  } else {
+    before
+  }
+}
+
+// Whether a segment is readable, and yet doesn't have the code's hash.
+pub spec fn Layout.misses(self, reading: [Symbol], code: [Symbol], number: Size) -> Bool {
+  @segment(reading, number).is_readable
+    and @segment(reading, number).hash != @segment(code, number).hash
+}
+
+spec fn Layout.misses_before(
+  self,
+  reading: [Symbol],
+  code: [Symbol],
+  number: Size,
+  end: Int,
+) -> Bool {
+  seen = @segment_before(reading, number, end)
+  seen.is_readable and seen.hash != @segment_before(code, number, end).hash
+}
+
+// The pigeonhole principle: each segment that misses has a wrong symbol of its own.
+pub proof fn misses_are_wrong_symbols(
+  layout: Layout,
+  reading: [Symbol],
+  code: [Symbol],
+  numbers: [Size],
+) {
+  require reading.size == code.size, numbers.all_distinct(number => number)
+  require every number in numbers { layout.misses(reading, code, number) }
+  claim numbers.size <= wrong_symbols(reading, code)
+
+  misses_so_far(layout, reading, code, numbers, reading.size)
+}
+
+proof fn misses_so_far(
+  layout: Layout,
+  reading: [Symbol],
+  code: [Symbol],
+  numbers: [Size],
+  end: Int,
+) {
+  require reading.size == code.size,
+    0 <= end <= reading.size,
+    numbers.all_distinct(number => number)
+  require every number in numbers { layout.misses_before(reading, code, number, end) }
+  claim numbers.size <= wrong_before(reading, code, end)
+  decreases end
+
+  if end == 0 {
+    prove if numbers.size > 0 { layout.misses_before(reading, code, numbers[0], 0) }
+  } else if is_wrong_at(reading, code, end - 1)
+      and numbers.find_where(number => layout.segment_at.get(end - 1) == number) is some(spoiled) {
+    misses_so_far(layout, reading, code, numbers.without(spoiled), end - 1)
+  } else {
+    misses_so_far(layout, reading, code, numbers, end - 1)
   }
 }
