@@ -1,11 +1,14 @@
 // Finds the stored codes that are close to a reading, by comparing it with just those that share
 // one of its segments.
-import ./distance { Symbol, count_wrong }
-import ./segments { Layout, Segment }
-import ./sketch { Sketch }
+import ./distance { Symbol, count_wrong, wrong_symbols }
+import ./segments { Layout, Segment, misses_are_wrong_symbols }
+import ./sketch { Sketch, never_overstates }
 
 // A code's id is its position in `codes`. Codes are never removed, so an id never changes.
 pub type Index { pub readonly codes: List<List<Symbol>>, layout: Layout, buckets: Buckets }
+  claim every code in @codes { code.size == @layout.segment_at.size }
+  claim postings_are_true(@buckets, @codes)
+  claim every id, code in @codes { is_filed(@buckets, @layout, code, id) }
 
 // For each hash, the codes that have such a segment.
 type Buckets = Map<u64, List<Posting>>
@@ -16,43 +19,91 @@ type Posting { id: Size, sketch: Sketch }
 // A search is quick if it allows fewer wrong symbols than the reading has readable segments.
 pub fn Index.new(length: Size, segment_count: Size) -> Index {
   require segment_count >= 1
+  claim result.codes.is_empty() and result.length() == length
 
   Index { codes: [], layout: Layout.balanced(length, segment_count, []), buckets: Map() }
 }
 
+pub fn Index.length(self) -> Size { @layout.segment_at.size }
+
 pub fn Index.add(edit self, take code: List<Symbol>) {
-  file(edit @buckets, @layout, code, @codes.size)
+  require code.size == @length()
+  claim @codes == old @codes + [old code] and @length() == (old self).length()
+
   @codes.push(code)
+  file(edit @buckets, @layout, @codes, @codes.size - 1)
 
   // Doing this each time that the size doubles adds only a constant cost to the average insert.
   if @codes.size.count_ones() == 1 { @rebalance() }
 }
 
 fn Index.rebalance(edit self) {
-  @layout = Layout.balanced(@layout.segment_at.size, @layout.count, @codes)
+  claim @codes == old @codes and @length() == (old self).length()
+
+  @layout = Layout.balanced(@length(), @layout.count, @codes)
   @buckets.clear()
-  for id, code in @codes { file(edit @buckets, @layout, code, id) }
+  for id in 0..@codes.size {
+    invariant postings_are_true(@buckets, @codes)
+    invariant every done in 0..id { is_filed(@buckets, @layout, @codes[done], done) }
+
+    file(edit @buckets, @layout, @codes, id)
+  }
 }
 
-fn file(edit buckets: Buckets, layout: Layout, code: [Symbol], id: Size) {
-  posting = Posting { id, sketch: Sketch.new(code) }
-  for segment in layout.split(code) { buckets.get_or_insert(segment.hash, []).push(posting) }
+fn file(edit buckets: Buckets, layout: Layout, codes: [List<Symbol>], id: Size) {
+  require id < codes.size
+  proved require postings_are_true(buckets, codes)
+  claim postings_are_true(buckets, codes) and is_filed(buckets, layout, codes[id], id)
+  claim keeps_postings(old buckets, buckets)
+
+  posting = Posting { id, sketch: Sketch.new(codes[id]) }
+  segments = layout.split(codes[id])
+  for number, segment in segments {
+    invariant postings_are_true(buckets, codes) and keeps_postings(old buckets, buckets)
+    invariant every done in 0..number { is_posted(buckets, segments[done].hash, id) }
+
+    post(edit buckets, segment.hash, posting)
+  }
+}
+
+fn post(edit buckets: Buckets, hash: u64, posting: Posting) {
+  claim every other: u64 {
+    postings_at(buckets, other)
+      == postings_at(old buckets, other) + if other == hash { [posting] } else { [] }
+  }
+
+  claim is_posted(buckets, hash, posting.id) and keeps_postings(old buckets, buckets)
+
+  buckets.get_or_insert(hash, []).push(posting)
 }
 
 // Returns the ids of the codes from which the reading has at most `max_wrong` wrong symbols, in
 // increasing order.
 pub fn Index.within(self, reading: [Symbol], max_wrong: Size) -> List<Size> {
+  require reading.size == @length()
+  claim @lists_within(result, reading, max_wrong)
+
   segments = @layout.split(reading)
   readable = @readable_by_rarity(segments)
   if readable.size <= max_wrong { return @scan(reading, max_wrong) }
 
-  sketch = Sketch.new(reading)
+  chosen = readable[..max_wrong + 1]
   var found = List<Size>()
-  for number in readable[..max_wrong + 1] {
-    for posting in @bucket(segments[number].hash) {
-      if sketch.least_wrong(posting.sketch) > max_wrong { continue }
-      if count_wrong(reading, @codes[posting.id]) <= max_wrong { found.push(posting.id) }
+  for step, number in chosen {
+    invariant every id in found { @is_within(id, reading, max_wrong) }
+    invariant every id, code in @codes {
+      if @is_within(id, reading, max_wrong) and not found.has(id) {
+        every done in 0..step { @layout.misses(reading, code, chosen[done]) }
+      }
     }
+
+    found.append(@search_bucket(segments[number].hash, reading, max_wrong))
+  }
+
+  prove every id, code in @codes {
+    if @is_within(id, reading, max_wrong) { found.has(id) }
+  } by {
+    if not found.has(id) { misses_are_wrong_symbols(@layout, reading, code, chosen) }
   }
 
   found.sort()
@@ -60,10 +111,40 @@ pub fn Index.within(self, reading: [Symbol], max_wrong: Size) -> List<Size> {
   found
 }
 
+fn Index.search_bucket(self, hash: u64, reading: [Symbol], max_wrong: Size) -> List<Size> {
+  require reading.size == @length()
+  claim every id in result { @is_within(id, reading, max_wrong) }
+  claim every id in 0..@codes.size {
+    if is_posted(@buckets, hash, id) and @is_within(id, reading, max_wrong) { result.has(id) }
+  }
+
+  sketch = Sketch.new(reading)
+  postings = @bucket(hash)
+  var found = List<Size>()
+  for at, posting in postings {
+    invariant every id in found { @is_within(id, reading, max_wrong) }
+    invariant every done in postings[..at] {
+      if @is_within(done.id, reading, max_wrong) { found.has(done.id) }
+    }
+
+    proof never_overstates(sketch, reading, posting.sketch, @codes[posting.id])
+    if sketch.least_wrong(posting.sketch) > max_wrong { continue }
+    if count_wrong(reading, @codes[posting.id]) <= max_wrong { found.push(posting.id) }
+  }
+
+  found
+}
+
 // Returns the numbers of the readable segments, starting with the one that the fewest codes share.
 fn Index.readable_by_rarity(self, segments: [Segment]) -> List<Size> {
+  claim result.all_distinct(number => number)
+  claim every number in result { number < segments.size and segments[number].is_readable }
+
   var numbers = List<Size>()
   for number, segment in segments {
+    invariant numbers.all_distinct(each => each)
+    invariant every each in numbers { each < number and segments[each].is_readable }
+
     if segment.is_readable { numbers.push(number) }
   }
 
@@ -71,15 +152,77 @@ fn Index.readable_by_rarity(self, segments: [Segment]) -> List<Size> {
 }
 
 fn Index.bucket(self, hash: u64) -> [Posting] {
+  claim result == postings_at(@buckets, hash)
+
   if @buckets.get(hash) is some(postings) { postings } else { [] }
 }
 
 // Does the job of `within` by looking at every code.
 fn Index.scan(self, reading: [Symbol], max_wrong: Size) -> List<Size> {
+  require reading.size == @length()
+  claim @lists_within(result, reading, max_wrong)
+
   var found = List<Size>()
   for id, code in @codes {
+    invariant is_increasing(found)
+    invariant every each in found { each < id and @is_within(each, reading, max_wrong) }
+    invariant every done in 0..id {
+      if @is_within(done, reading, max_wrong) { found.has(done) }
+    }
+
     if count_wrong(reading, code) <= max_wrong { found.push(id) }
   }
 
   found
+}
+
+// The claims above are written in terms of these definitions.
+
+pub spec fn Index.is_within(self, id: Int, reading: [Symbol], max_wrong: Int) -> Bool {
+  0 <= id < @codes.size and wrong_symbols(reading, @codes[id]) <= max_wrong
+}
+
+// The ids are those of the codes that are close enough to the reading, and no others.
+pub spec fn Index.lists_within(self, ids: [Size], reading: [Symbol], max_wrong: Int) -> Bool {
+  is_increasing(ids)
+    and (every id in ids { @is_within(id, reading, max_wrong) })
+    and every id in 0..@codes.size {
+      if @is_within(id, reading, max_wrong) { ids.has(id) }
+    }
+}
+
+spec fn is_increasing(ids: [Size]) -> Bool {
+  every later in 0..ids.size {
+    every earlier in 0..later { ids[earlier] < ids[later] }
+  }
+}
+
+spec fn postings_at(buckets: Buckets, hash: u64) -> [Posting] {
+  if buckets.get(hash) is some(postings) { postings } else { [] }
+}
+
+spec fn is_posted(buckets: Buckets, hash: u64, id: Int) -> Bool {
+  any posting in postings_at(buckets, hash) { posting.id == id }
+}
+
+// The code is in the bucket for each of its segments.
+spec fn is_filed(buckets: Buckets, layout: Layout, code: [Symbol], id: Int) -> Bool {
+  every number in 0..layout.count { is_posted(buckets, layout.segment(code, number).hash, id) }
+}
+
+// Each posting has the id of a stored code, and that code's sketch.
+spec fn postings_are_true(buckets: Buckets, codes: [List<Symbol>]) -> Bool {
+  every hash: u64 {
+    every posting in postings_at(buckets, hash) {
+      posting.id < codes.size and posting.sketch.summarizes(codes[posting.id])
+    }
+  }
+}
+
+spec fn keeps_postings(before: Buckets, after: Buckets) -> Bool {
+  every hash: u64 {
+    every id: Int {
+      if is_posted(before, hash, id) { is_posted(after, hash, id) }
+    }
+  }
 }
