@@ -1,6 +1,6 @@
 // The settings that all of a map's codes share, and how they turn text into symbols.
 import ./distance { Symbol, unreadable }
-import ./look_alikes { LookAlikes }
+import ./look_alikes { LookAlikes, characters_of, is_undeclared }
 
 pub type Scheme {
   pub readonly length: Size,
@@ -23,6 +23,11 @@ pub SchemeError is Shown {
 
 pub fn Scheme.new(length: Size, min_distance: Size, groups: [Str], unreadable_mark: Char) -> Scheme
     fails SchemeError {
+  claim succeeds == (1 <= min_distance <= length and is_undeclared(groups, unreadable_mark))
+  claim if succeeds {
+    result.has_settings(length, min_distance, groups, unreadable_mark)
+  }
+
   if not (1 <= min_distance <= length) { fail :distance_out_of_range }
   if groups.any(group => group.char_list().has(unreadable_mark)) { fail :mark_is_look_alike }
   Scheme { length, min_distance, look_alikes: LookAlikes.new(groups), unreadable_mark }
@@ -30,12 +35,38 @@ pub fn Scheme.new(length: Size, min_distance: Size, groups: [Str], unreadable_ma
 
 // Returns a symbol for each character of the text. Look-alikes get the same one.
 pub fn Scheme.symbols(self, text: Str) -> List<Symbol> {
+  claim result == @symbols_of(text)
+
   text.char_list().map(character => @symbol(character))
 }
 
 fn Scheme.symbol(self, character: Char) -> Symbol {
+  claim (result == unreadable) == (character == @unreadable_mark)
+  claim if result != unreadable { result == u32(@look_alikes.leader(character)) }
+
   if character == @unreadable_mark { unreadable } else { u32(@look_alikes.leader(character)) }
 }
 
 // The most wrong symbols that are still fewer than half the minimum distance.
-pub fn Scheme.correctable(self) -> Size { (@min_distance - 1) / 2 }
+pub fn Scheme.correctable(self) -> Size {
+  claim 2 * result < @min_distance <= 2 * (result + 1)
+
+  (@min_distance - 1) / 2
+}
+
+pub spec fn Scheme.symbols_of(self, text: Str) -> [Symbol] {
+  characters_of(text).map(character => @symbol(character))
+}
+
+pub spec fn Scheme.has_settings(
+  self,
+  length: Int,
+  min_distance: Int,
+  groups: [Str],
+  mark: Char,
+) -> Bool {
+  @length == length
+    and @min_distance == min_distance
+    and @look_alikes.follows(groups)
+    and @unreadable_mark == mark
+}
