@@ -3,8 +3,12 @@
 
 pub module
 
-import ./distance { Symbol, count_unreadable, count_wrong }
+import ./distance {
+  Symbol, count_unreadable, count_wrong, distance_is_symmetric, is_readable,
+  only_itself_is_flawless, wrong_symbols,
+}
 import ./index { Index }
+import ./look_alikes { is_undeclared }
 import ./scheme { Scheme }
 
 pub type SchemeError = scheme.SchemeError
@@ -17,6 +21,14 @@ pub type CodeMap<T: Owned> {
   values: List<T?>,         // A retired code's value is none.
   pub readonly size: Size,  // The number of live codes.
 }
+  claim @values.size == @spellings.size == @index.codes.size and @index.length() == @scheme.length
+  claim @size == @values.count(value => value is not none)
+  claim every id, code in @index.codes {
+    code == @scheme.symbols_of(@spellings[id]) and is_readable(code)
+  }
+
+  // Every two stored codes, live or retired, differ in at least the chosen number of positions.
+  claim are_apart(@index.codes, @scheme.min_distance)
 
 // Why a code can't be stored.
 pub type Refusal = wrong_length(WrongLength) | unreadable | too_close(Neighbor)
@@ -86,6 +98,13 @@ pub fn CodeMap.new(
   look_alikes: [Str] = [],
   unreadable: Char = '?',
 ) -> CodeMap<T> fails SchemeError {
+  claim succeeds == (1 <= min_distance <= length and is_undeclared(look_alikes, unreadable))
+  claim if succeeds {
+    result.scheme.has_settings(length, min_distance, look_alikes, unreadable)
+  }
+
+  claim if succeeds { result.spellings.is_empty() }
+
   CodeMap {
     scheme: Scheme.new(length, min_distance, look_alikes, unreadable),
     index: Index.new(length, min_distance),
@@ -96,14 +115,35 @@ pub fn CodeMap.new(
 }
 
 // Stores a value under a new code. If the code is refused, nothing changes.
-pub fn CodeMap.insert(edit self, code: Str, take value: T) fails Refusal { @store(code, value) }
+pub fn CodeMap.insert(edit self, code: Str, take value: T) fails Refusal {
+  claim succeeds == (old self).has_room_for(code)
+  claim if succeeds { @adds_to(old self, code, some(old value)) } else { identical(self, old self) }
+
+  @store(code, value)
+}
 
 // Stores a new code that's retired from the start, as when you load a map that you saved.
-pub fn CodeMap.insert_retired(edit self, code: Str) fails Refusal { @store(code, none) }
+pub fn CodeMap.insert_retired(edit self, code: Str) fails Refusal {
+  claim succeeds == (old self).has_room_for(code)
+  claim if succeeds { @adds_to(old self, code, none) } else { identical(self, old self) }
+
+  @store(code, none)
+}
 
 fn CodeMap.store(edit self, code: Str, take value: T?) fails Refusal {
+  claim succeeds == (old self).has_room_for(code)
+  claim if succeeds { @adds_to(old self, code, old value) } else { identical(self, old self) }
+
   if @refusal(code) is some(reason) { fail reason }
-  @index.add(@scheme.symbols(code))
+  symbols = @scheme.symbols(code)
+  prove every id, other in @index.codes {
+    wrong_symbols(other, symbols) >= @scheme.min_distance
+  } by {
+    distance_is_symmetric(symbols, other)
+    prove @wrong_for(code, id) >= @scheme.min_distance
+  }
+
+  @index.add(symbols)
   @spellings.push(code)
   if value is not none { @size += 1 }
   @values.push(value)
@@ -111,6 +151,8 @@ fn CodeMap.store(edit self, code: Str, take value: T?) fails Refusal {
 
 // Says why `insert` would refuse a code, or returns none if it would accept it.
 pub fn CodeMap.refusal(self, code: Str) -> Refusal? {
+  claim (result is none) == @has_room_for(code)
+
   symbols = @scheme.symbols(code)
   if symbols.size != @scheme.length {
     return :wrong_length(WrongLength { expected: @scheme.length, found: symbols.size })
@@ -133,6 +175,12 @@ pub fn CodeMap.get(self, code: Str) -> edit T? { try @values[try @id_of(code)] }
 // Takes a live code out of use for good, and returns its value. The code goes on keeping others at
 // a distance. Like `get`, this corrects nothing, and returns none for any other text.
 pub fn CodeMap.retire(edit self, code: Str) -> T? {
+  claim identical(result, (old self).get(code))
+  claim identical(@scheme, old @scheme) and @spellings == old @spellings
+  claim every id, value in @values {
+    if @spells(code, id) { value is none } else { identical(value, (old @values)[id]) }
+  }
+
   id = try @id_of(code)
   value = try @values[id].take()
   @size -= 1
@@ -141,6 +189,11 @@ pub fn CodeMap.retire(edit self, code: Str) -> T? {
 
 // Lists every code, oldest first. Save the retired ones too, or they'll lose their protection.
 pub fn CodeMap.entries(self) -> List<Entry<T>> {
+  claim result.size == @spellings.size
+  claim every id, entry in result {
+    entry.code == @spellings[id] and identical(entry.value, @values[id])
+  }
+
   List.filled_by(@spellings.size, id => Entry { code: @spellings[id], value: @values[id] })
 }
 
@@ -182,11 +235,62 @@ fn CodeMap.candidate(self, reading: [Symbol], id: Size) -> Candidate<T> {
 }
 
 fn CodeMap.id_of(self, code: Str) -> Size? {
+  claim if result is some(id) { id < @values.size }
+  claim every id in 0..@values.size { (result == id) == @spells(code, id) }
+
   symbols = @scheme.symbols(code)
   if symbols.size != @scheme.length or count_unreadable(symbols) > 0 { return none }
+  prove every id, stored in @index.codes {
+    @index.is_within(id, symbols, 0) == @spells(code, id)
+  } by {
+    only_itself_is_flawless(symbols, stored)
+  }
+
   @index.within(symbols, 0).first()
 }
 
 fn CodeMap.wrong(self, reading: [Symbol], id: Size) -> Size {
   count_wrong(reading, @index.codes[id])
+}
+
+// `get` lends a place, so it can't have claims of its own.
+pub proof fn get_finds_the_stored_value(map: CodeMap<Int>, code: Str) {
+  claim every id, value in map.values {
+    if map.spells(code, id) { map.get(code) == value }
+  }
+
+  claim map.get(code) is none or any id in 0..map.values.size { map.spells(code, id) }
+}
+
+// The claims above are written in terms of these definitions.
+
+spec fn are_apart(codes: [List<Symbol>], min_distance: Int) -> Bool {
+  every a in 0..codes.size {
+    every b in 0..codes.size { a == b or wrong_symbols(codes[a], codes[b]) >= min_distance }
+  }
+}
+
+// How many of a reading's symbols contradict a stored code.
+pub spec fn CodeMap.wrong_for(self, reading: Str, id: Int) -> Int {
+  require 0 <= id < @spellings.size
+
+  wrong_symbols(@scheme.symbols_of(reading), @scheme.symbols_of(@spellings[id]))
+}
+
+// The text is this stored code, apart from look-alikes.
+pub spec fn CodeMap.spells(self, text: Str, id: Int) -> Bool {
+  0 <= id < @spellings.size and @scheme.symbols_of(text) == @scheme.symbols_of(@spellings[id])
+}
+
+pub spec fn CodeMap.has_room_for(self, code: Str) -> Bool {
+  @scheme.symbols_of(code).size == @scheme.length
+    and is_readable(@scheme.symbols_of(code))
+    and every id in 0..@spellings.size { @wrong_for(code, id) >= @scheme.min_distance }
+}
+
+// This map is the earlier one with one more code.
+pub spec fn CodeMap.adds_to(self, before: CodeMap<T>, code: Str, value: T?) -> Bool {
+  identical(@scheme, before.scheme)
+    and @spellings == before.spellings + [code]
+    and identical(@values, before.values + [value])
 }

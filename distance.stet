@@ -39,4 +39,26 @@ pub fn count_wrong(reading: [Symbol], code: [Symbol]) -> Size {
   wrong
 }
 
-pub fn count_unreadable(reading: [Symbol]) -> Size { reading.count(symbol => symbol == unreadable) }
+pub fn count_unreadable(reading: [Symbol]) -> Size {
+  claim (result == 0) == is_readable(reading)
+
+  reading.count(symbol => symbol == unreadable)
+}
+
+pub spec fn is_readable(symbols: [Symbol]) -> Bool {
+  every symbol in symbols { symbol != unreadable }
+}
+
+pub proof fn distance_is_symmetric(a: [Symbol], b: [Symbol]) {
+  require a.size == b.size, is_readable(a), is_readable(b)
+  claim wrong_symbols(a, b) == wrong_symbols(b, a)
+
+  prove every end in 0..=a.size { wrong_before(a, b, end) == wrong_before(b, a, end) }
+}
+
+pub proof fn only_itself_is_flawless(reading: [Symbol], code: [Symbol]) {
+  require reading.size == code.size, is_readable(reading)
+  claim (wrong_symbols(reading, code) == 0) == (reading == code)
+
+  prove every at in 0..code.size { is_wrong_at(reading, code, at) == (reading[at] != code[at]) }
+}
