@@ -5,7 +5,7 @@ pub module
 
 import ./distance {
   Symbol, count_unreadable, count_wrong, distance_is_symmetric, is_readable,
-  only_itself_is_flawless, wrong_symbols,
+  only_itself_is_flawless, triangle_inequality, wrong_symbols,
 }
 import ./index { Index }
 import ./look_alikes { is_undeclared }
@@ -201,6 +201,28 @@ pub fn CodeMap.entries(self) -> List<Entry<T>> {
 pub fn CodeMap.lookup(self, reading: Str) -> Lookup<T> {
   from self
 
+  // A slight misreading never gets another code's entry. It gets its own, or if it also has
+  // unreadable positions, perhaps a list that has its own.
+  claim every id in 0..@spellings.size {
+    if @is_slight_misreading(reading, id) {
+      @answers_with(result, id)
+        or (not is_readable(@scheme.symbols_of(reading)) and @offers(result, id))
+    }
+  }
+
+  // No worse reading is taken for a code, and only a flawless one is called exact.
+  claim every id in 0..@spellings.size {
+    if @answers_with(result, id) {
+      @is_slight_misreading(reading, id)
+        and (result is :retired(_) or (result is :exact(_)) == @spells(reading, id))
+    }
+  }
+
+  // It makes up no entry.
+  claim if result is :exact(_) | :corrected(_) | :retired(_) {
+    any id in 0..@spellings.size { @answers_with(result, id) }
+  }
+
   symbols = @scheme.symbols(reading)
   if symbols.size != @scheme.length {
     return :wrong_length(WrongLength { expected: @scheme.length, found: symbols.size })
@@ -210,22 +232,54 @@ pub fn CodeMap.lookup(self, reading: Str) -> Lookup<T> {
   // smudged reading with one slip could be corrected into another code that fits what's left.
   unread = count_unreadable(symbols)
   likely = @index.within(symbols, @scheme.correctable())
-  if likely is [id] {
-    wrong = @wrong(symbols, id)
 
-    // With more damage, it could as well be a code that fits beside this one, but isn't stored
-    // here.
-    if wrong + unread < @scheme.min_distance {
-      value = @values[id] else return :retired(@spellings[id])
-      found = Match { code: @spellings[id], value, wrong }
-      return if wrong + unread == 0 { :exact(found) } else { :corrected(found) }
+  // Without unreadable positions, two likely codes would be too close to each other.
+  prove unread > 0 or likely.size <= 1 by {
+    if unread == 0 and likely.size > 1 {
+      triangle_inequality(symbols, @index.codes[likely[0]], @index.codes[likely[1]])
     }
+  }
+
+  // With more damage, it could as well be a code that fits beside this one but isn't in the map.
+  if likely is [id] and @wrong(symbols, id) + unread < @scheme.min_distance {
+    return @answer(symbols, id)
   }
 
   reach = @scheme.min_distance - 1 - unread
   near = if reach > @scheme.correctable() { @index.within(symbols, reach) } else { likely }
-  if near.is_empty() { return :unknown }
-  :candidates(near.sorted_by(id => @wrong(symbols, id)).map(id => @candidate(symbols, id)))
+  if near.is_empty() { :unknown } else { @shortlist(symbols, near) }
+}
+
+// The answer for a reading that can only be this code.
+fn CodeMap.answer(self, reading: [Symbol], id: Size) -> Lookup<T> {
+  from self
+  require id < @spellings.size, reading.size == @scheme.length
+  claim every other in 0..@spellings.size { @answers_with(result, other) == (other == id) }
+  claim result is :retired(_) or (result is :exact(_)) == (reading == @index.codes[id])
+
+  prove every other in 0..@spellings.size {
+    other == id or @spellings[other] != @spellings[id]
+  } by {
+    only_itself_is_flawless(@index.codes[id], @index.codes[other])
+  }
+
+  value = @values[id] else return :retired(@spellings[id])
+  found = Match { code: @spellings[id], value, wrong: @wrong(reading, id) }
+  if reading == @index.codes[id] { :exact(found) } else { :corrected(found) }
+}
+
+fn CodeMap.shortlist(self, reading: [Symbol], ids: [Size]) -> Lookup<T> {
+  from self
+  proved require every id in ids { id < @spellings.size }
+  claim result is :candidates(_) and every id in ids { @offers(result, id) }
+
+  ranked = ids.sorted_by(id => @wrong(reading, id))
+  candidates = ranked.map(id => @candidate(reading, id))
+  prove every at, id in ranked {
+    candidates[at].code == @spellings[id] and identical(candidates[at].value, @values[id])
+  }
+
+  :candidates(candidates)
 }
 
 fn CodeMap.candidate(self, reading: [Symbol], id: Size) -> Candidate<T> {
@@ -293,4 +347,33 @@ pub spec fn CodeMap.adds_to(self, before: CodeMap<T>, code: Str, value: T?) -> B
   identical(@scheme, before.scheme)
     and @spellings == before.spellings + [code]
     and identical(@values, before.values + [value])
+}
+
+// The reading has fewer than half the minimum distance in wrong symbols for this code, and any
+// number of unreadable positions.
+pub spec fn CodeMap.is_slight_misreading(self, reading: Str, id: Int) -> Bool {
+  0 <= id < @spellings.size
+    and @scheme.symbols_of(reading).size == @scheme.length
+    and 2 * @wrong_for(reading, id) < @scheme.min_distance
+}
+
+// The answer is this code with its own value, or says that it's retired if it is.
+pub spec fn CodeMap.answers_with(self, found: Lookup<T>, id: Int) -> Bool {
+  require 0 <= id < @spellings.size
+
+  match found {
+    :exact(entry) | :corrected(entry) =>
+      entry.code == @spellings[id] and @values[id] is some(value) and identical(entry.value, value)
+    :retired(code) => code == @spellings[id] and @values[id] is none
+    :candidates(_) | :unknown | :wrong_length(_) => false
+  }
+}
+
+// The answer is a list of candidates, and this code is among them.
+pub spec fn CodeMap.offers(self, found: Lookup<T>, id: Int) -> Bool {
+  require 0 <= id < @spellings.size
+
+  found is :candidates(codes) and any each in codes {
+    each.code == @spellings[id] and identical(each.value, @values[id])
+  }
 }

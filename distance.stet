@@ -62,3 +62,13 @@ pub proof fn only_itself_is_flawless(reading: [Symbol], code: [Symbol]) {
 
   prove every at in 0..code.size { is_wrong_at(reading, code, at) == (reading[at] != code[at]) }
 }
+
+// Wherever two codes differ, a reading with no unreadable position contradicts one of them.
+pub proof fn triangle_inequality(reading: [Symbol], a: [Symbol], b: [Symbol]) {
+  require reading.size == a.size == b.size, is_readable(reading)
+  claim wrong_symbols(a, b) <= wrong_symbols(reading, a) + wrong_symbols(reading, b)
+
+  prove every end in 0..=a.size {
+    wrong_before(a, b, end) <= wrong_before(reading, a, end) + wrong_before(reading, b, end)
+  }
+}
