@@ -3,6 +3,8 @@
 
 pub module
 
+must only panic explicitly
+
 import ./distance {
   Symbol, count_unreadable, count_wrong, distance_is_symmetric, is_readable,
   only_itself_is_flawless, triangle_inequality, wrong_symbols,
@@ -29,6 +31,9 @@ pub type CodeMap<T: Owned> {
 
   // Every two stored codes, live or retired, differ in at least the chosen number of positions.
   claim are_apart(@index.codes, @scheme.min_distance)
+
+  // No code is ever forgotten or brought back. `get` lends only a live code's value.
+  claim every pub method except [get] { @remembers(old self) }
 
 // Why a code can't be stored.
 pub type Refusal = wrong_length(WrongLength) | unreadable | too_close(Neighbor)
@@ -270,7 +275,7 @@ fn CodeMap.answer(self, reading: [Symbol], id: Size) -> Lookup<T> {
 
 fn CodeMap.shortlist(self, reading: [Symbol], ids: [Size]) -> Lookup<T> {
   from self
-  proved require every id in ids { id < @spellings.size }
+  proved require reading.size == @scheme.length, every id in ids { id < @spellings.size }
   claim result is :candidates(_) and every id in ids { @offers(result, id) }
 
   ranked = ids.sorted_by(id => @wrong(reading, id))
@@ -284,6 +289,7 @@ fn CodeMap.shortlist(self, reading: [Symbol], ids: [Size]) -> Lookup<T> {
 
 fn CodeMap.candidate(self, reading: [Symbol], id: Size) -> Candidate<T> {
   from self
+  require id < @spellings.size, reading.size == @scheme.length
 
   Candidate { code: @spellings[id], value: @values[id], wrong: @wrong(reading, id) }
 }
@@ -304,6 +310,8 @@ fn CodeMap.id_of(self, code: Str) -> Size? {
 }
 
 fn CodeMap.wrong(self, reading: [Symbol], id: Size) -> Size {
+  require id < @spellings.size, reading.size == @scheme.length
+
   count_wrong(reading, @index.codes[id])
 }
 
@@ -347,6 +355,15 @@ pub spec fn CodeMap.adds_to(self, before: CodeMap<T>, code: Str, value: T?) -> B
   identical(@scheme, before.scheme)
     and @spellings == before.spellings + [code]
     and identical(@values, before.values + [value])
+}
+
+// This map has all the codes that the earlier one had, and those that were retired still are.
+pub spec fn CodeMap.remembers(self, before: CodeMap<T>) -> Bool {
+  identical(@scheme, before.scheme)
+    and before.spellings.is_prefix_of(@spellings)
+    and every id, value in before.values {
+      if value is none { @values[id] is none }
+    }
 }
 
 // The reading has fewer than half the minimum distance in wrong symbols for this code, and any

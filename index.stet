@@ -51,7 +51,7 @@ fn Index.rebalance(edit self) {
 }
 
 fn file(edit buckets: Buckets, layout: Layout, codes: [List<Symbol>], id: Size) {
-  require id < codes.size
+  require id < codes.size, codes[id].size == layout.segment_at.size
   proved require postings_are_true(buckets, codes)
   claim postings_are_true(buckets, codes) and is_filed(buckets, layout, codes[id], id)
   claim keeps_postings(old buckets, buckets)

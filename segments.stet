@@ -6,7 +6,7 @@ import ./distance { Symbol, is_wrong_at, unreadable, wrong_before, wrong_symbols
 
 // Says which of `count` segments each position belongs to.
 pub data Layout { count: Size, segment_at: List<Size> }
-  where every segment in segment_at { segment < count }
+  where count >= 1 and every segment in segment_at { segment < count }
 
 pub data Segment { hash: u64, is_readable: Bool }
 
@@ -15,6 +15,7 @@ pub data Segment { hash: u64, is_readable: Bool }
 // would have to look at every code. The choice only affects speed.
 pub fn Layout.balanced(length: Size, count: Size, codes: [List<Symbol>]) -> Layout {
   require count >= 1
+  proved require every code in codes { code.size == length }
   claim result.count == count and result.segment_at.size == length
 
   information = List.filled_by(length, at => information_at(codes, at))
@@ -31,6 +32,8 @@ pub fn Layout.balanced(length: Size, count: Size, codes: [List<Symbol>]) -> Layo
 // How well a position tells codes apart: the negative logarithm of the chance that two of them have
 // the same symbol there.
 fn information_at(codes: [List<Symbol>], at: Size) -> F64 {
+  proved require every code in codes { at < code.size }
+
   if codes.is_empty() { return 0.0 }
 
   var counts = Map<Symbol, Int>()

@@ -16,6 +16,8 @@ pub fn Sketch.new(symbols: [Symbol]) -> Sketch {
 }
 
 fn byte_at(symbols: [Symbol], at: Int) -> u8 {
+  require at < symbols.size
+
   if at < 0 or symbols[at] == unreadable { 0 } else { u8(symbols[at] % 255 + 1) }
 }
 
