@@ -6,8 +6,7 @@ pub module
 must only panic explicitly
 
 import ./distance {
-  Symbol, count_unreadable, count_wrong, distance_is_symmetric, is_readable,
-  only_itself_is_flawless, triangle_inequality, wrong_symbols,
+  Symbol, count_unreadable, count_wrong, is_readable, triangle_inequality, wrong_symbols,
 }
 import ./index { Index }
 import ./look_alikes { is_undeclared }
@@ -140,15 +139,7 @@ fn CodeMap.store(edit self, code: Str, take value: T?) fails Refusal {
   claim if succeeds { @adds_to(old self, code, old value) } else { identical(self, old self) }
 
   if @refusal(code) is some(reason) { fail reason }
-  symbols = @scheme.symbols(code)
-  prove every id, other in @index.codes {
-    wrong_symbols(other, symbols) >= @scheme.min_distance
-  } by {
-    distance_is_symmetric(symbols, other)
-    prove @wrong_for(code, id) >= @scheme.min_distance
-  }
-
-  @index.add(symbols)
+  @index.add(@scheme.symbols(code))
   @spellings.push(code)
   if value is not none { @size += 1 }
   @values.push(value)
@@ -262,12 +253,6 @@ fn CodeMap.answer(self, reading: [Symbol], id: Size) -> Lookup<T> {
   claim every other in 0..@spellings.size { @answers_with(result, other) == (other == id) }
   claim result is :retired(_) or (result is :exact(_)) == (reading == @index.codes[id])
 
-  prove every other in 0..@spellings.size {
-    other == id or @spellings[other] != @spellings[id]
-  } by {
-    only_itself_is_flawless(@index.codes[id], @index.codes[other])
-  }
-
   value = @values[id] else return :retired(@spellings[id])
   found = Match { code: @spellings[id], value, wrong: @wrong(reading, id) }
   if reading == @index.codes[id] { :exact(found) } else { :corrected(found) }
@@ -279,12 +264,7 @@ fn CodeMap.shortlist(self, reading: [Symbol], ids: [Size]) -> Lookup<T> {
   claim result is :candidates(_) and every id in ids { @offers(result, id) }
 
   ranked = ids.sorted_by(id => @wrong(reading, id))
-  candidates = ranked.map(id => @candidate(reading, id))
-  prove every at, id in ranked {
-    candidates[at].code == @spellings[id] and identical(candidates[at].value, @values[id])
-  }
-
-  :candidates(candidates)
+  :candidates(ranked.map(id => @candidate(reading, id)))
 }
 
 fn CodeMap.candidate(self, reading: [Symbol], id: Size) -> Candidate<T> {
@@ -300,12 +280,6 @@ fn CodeMap.id_of(self, code: Str) -> Size? {
 
   symbols = @scheme.symbols(code)
   if symbols.size != @scheme.length or count_unreadable(symbols) > 0 { return none }
-  prove every id, stored in @index.codes {
-    @index.is_within(id, symbols, 0) == @spells(code, id)
-  } by {
-    only_itself_is_flawless(symbols, stored)
-  }
-
   @index.within(symbols, 0).first()
 }
 

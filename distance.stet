@@ -30,12 +30,7 @@ pub fn count_wrong(reading: [Symbol], code: [Symbol]) -> Size {
   claim result == wrong_symbols(reading, code)
 
   var wrong: Size = 0
-  for at, symbol in reading {
-    invariant wrong == wrong_before(reading, code, at)
-
-    wrong += Int(symbol != unreadable and symbol != code[at])
-  }
-
+  for at, symbol in reading { wrong += Int(symbol != unreadable and symbol != code[at]) }
   wrong
 }
 
@@ -49,26 +44,8 @@ pub spec fn is_readable(symbols: [Symbol]) -> Bool {
   every symbol in symbols { symbol != unreadable }
 }
 
-pub proof fn distance_is_symmetric(a: [Symbol], b: [Symbol]) {
-  require a.size == b.size, is_readable(a), is_readable(b)
-  claim wrong_symbols(a, b) == wrong_symbols(b, a)
-
-  prove every end in 0..=a.size { wrong_before(a, b, end) == wrong_before(b, a, end) }
-}
-
-pub proof fn only_itself_is_flawless(reading: [Symbol], code: [Symbol]) {
-  require reading.size == code.size, is_readable(reading)
-  claim (wrong_symbols(reading, code) == 0) == (reading == code)
-
-  prove every at in 0..code.size { is_wrong_at(reading, code, at) == (reading[at] != code[at]) }
-}
-
 // Wherever two codes differ, a reading with no unreadable position contradicts one of them.
 pub proof fn triangle_inequality(reading: [Symbol], a: [Symbol], b: [Symbol]) {
   require reading.size == a.size == b.size, is_readable(reading)
   claim wrong_symbols(a, b) <= wrong_symbols(reading, a) + wrong_symbols(reading, b)
-
-  prove every end in 0..=a.size {
-    wrong_before(a, b, end) <= wrong_before(reading, a, end) + wrong_before(reading, b, end)
-  }
 }

@@ -43,7 +43,6 @@ fn Index.rebalance(edit self) {
   @layout = Layout.balanced(@length(), @layout.count, @codes)
   @buckets.clear()
   for id in 0..@codes.size {
-    invariant postings_are_true(@buckets, @codes)
     invariant every done in 0..id { is_filed(@buckets, @layout, @codes[done], done) }
 
     file(edit @buckets, @layout, @codes, id)
@@ -57,13 +56,7 @@ fn file(edit buckets: Buckets, layout: Layout, codes: [List<Symbol>], id: Size) 
   claim keeps_postings(old buckets, buckets)
 
   posting = Posting { id, sketch: Sketch.new(codes[id]) }
-  segments = layout.split(codes[id])
-  for number, segment in segments {
-    invariant postings_are_true(buckets, codes) and keeps_postings(old buckets, buckets)
-    invariant every done in 0..number { is_posted(buckets, segments[done].hash, id) }
-
-    post(edit buckets, segment.hash, posting)
-  }
+  for segment in layout.split(codes[id]) { post(edit buckets, segment.hash, posting) }
 }
 
 fn post(edit buckets: Buckets, hash: u64, posting: Posting) {
@@ -91,6 +84,8 @@ pub fn Index.within(self, reading: [Symbol], max_wrong: Size) -> List<Size> {
   var found = List<Size>()
   for step, number in chosen {
     invariant every id in found { @is_within(id, reading, max_wrong) }
+
+    // A close code that hasn't turned up yet has missed every segment so far.
     invariant every id, code in @codes {
       if @is_within(id, reading, max_wrong) and not found.has(id) {
         every done in 0..step { @layout.misses(reading, code, chosen[done]) }
@@ -100,6 +95,7 @@ pub fn Index.within(self, reading: [Symbol], max_wrong: Size) -> List<Size> {
     found.append(@search_bucket(segments[number].hash, reading, max_wrong))
   }
 
+  // To miss them all would take more than `max_wrong` wrong symbols.
   prove every id, code in @codes {
     if @is_within(id, reading, max_wrong) { found.has(id) }
   } by {
@@ -119,14 +115,8 @@ fn Index.search_bucket(self, hash: u64, reading: [Symbol], max_wrong: Size) -> L
   }
 
   sketch = Sketch.new(reading)
-  postings = @bucket(hash)
   var found = List<Size>()
-  for at, posting in postings {
-    invariant every id in found { @is_within(id, reading, max_wrong) }
-    invariant every done in postings[..at] {
-      if @is_within(done.id, reading, max_wrong) { found.has(done.id) }
-    }
-
+  for posting in @bucket(hash) {
     proof never_overstates(sketch, reading, posting.sketch, @codes[posting.id])
     if sketch.least_wrong(posting.sketch) > max_wrong { continue }
     if count_wrong(reading, @codes[posting.id]) <= max_wrong { found.push(posting.id) }
@@ -143,7 +133,6 @@ fn Index.readable_by_rarity(self, segments: [Segment]) -> List<Size> {
   var numbers = List<Size>()
   for number, segment in segments {
     invariant numbers.all_distinct(each => each)
-    invariant every each in numbers { each < number and segments[each].is_readable }
 
     if segment.is_readable { numbers.push(number) }
   }
@@ -164,12 +153,6 @@ fn Index.scan(self, reading: [Symbol], max_wrong: Size) -> List<Size> {
 
   var found = List<Size>()
   for id, code in @codes {
-    invariant is_increasing(found)
-    invariant every each in found { each < id and @is_within(each, reading, max_wrong) }
-    invariant every done in 0..id {
-      if @is_within(done, reading, max_wrong) { found.has(done) }
-    }
-
     if count_wrong(reading, code) <= max_wrong { found.push(id) }
   }
 

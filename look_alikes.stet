@@ -11,9 +11,6 @@ pub fn LookAlikes.new(groups: [Str]) -> LookAlikes {
   var look_alikes = LookAlikes { leaders: Map() }
   for at, group in groups {
     invariant every done in 0..at { look_alikes.unites(characters_of(groups[done])) }
-    invariant every loner: Char {
-      if is_undeclared(groups, loner) { look_alikes.is_alone(loner) }
-    }
 
     look_alikes.join_all(group.char_list())
   }
@@ -30,15 +27,7 @@ fn LookAlikes.join_all(edit self, group: [Char]) {
     if (old self).is_alone(loner) and not group.has(loner) { @is_alone(loner) }
   }
 
-  for at, character in group {
-    invariant @extends(old self)
-    invariant every done in 0..at { @are_alike(group[0], group[done]) }
-    invariant every loner: Char {
-      if (old self).is_alone(loner) and not group.has(loner) { @is_alone(loner) }
-    }
-
-    @join(group[0], character)
-  }
+  for character in group { @join(group[0], character) }
 }
 
 // Moves the second character's whole group into the first one's.

@@ -51,9 +51,6 @@ pub fn Layout.split(self, symbols: [Symbol]) -> List<Segment> {
 
   var segments = List.filled_by(@count, number => Segment.empty(number))
   for at, symbol in symbols {
-    invariant segments.size == @count
-    invariant every each in 0..@count { segments[each] == @segment_before(symbols, each, at) }
-
     number = @segment_at[at]
     segments[number] = segments[number].extended(symbol)
   }

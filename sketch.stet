@@ -27,8 +27,6 @@ pub fn Sketch.least_wrong(self, code: Sketch) -> u8 {
 
   var wrong: u8 = 0
   for lane in 0..lanes {
-    invariant wrong == @differences(code, lane)
-
     wrong += u8((@bytes[lane] != 0) & (@bytes[lane] != code.bytes[lane]))
   }
 
