@@ -166,7 +166,14 @@ pub fn CodeMap.refusal(self, code: Str) -> Refusal? {
 }
 
 // Returns a live code's value, which you can change in place. It corrects nothing.
-pub fn CodeMap.get(self, code: Str) -> edit T? { try @values[try @id_of(code)] }
+pub fn CodeMap.get(self, code: Str) -> edit T? {
+  id = try @id_of(code)
+
+  // A plain index is proved safe here, but not in a program that imports the package, which then
+  // doesn't build.
+  edit slot = @values.get(id) else panic("every id has a slot for its value")
+  try slot
+}
 
 // Takes a live code out of use for good, and returns its value. The code goes on keeping others at
 // a distance. Like `get`, this corrects nothing, and returns none for any other text.

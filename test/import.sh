@@ -1,0 +1,33 @@
+#!/bin/sh
+# Adds the package to a new program, as a user would, and builds and runs that. A program checks the
+# package's generic code again for its own types, so it can fail to build where the package passes.
+set -e
+package=$PWD
+work=$(mktemp -d)
+trap 'rm -rf "$work"' EXIT
+
+mkdir "$work/src"
+cp package.stet "$work"
+cd "$work"
+cat > src/main.stet <<'END'
+import local/codemap { CodeMap }
+
+// A value that can't be copied or compared.
+unique type Parcel { kilos: F64 }
+
+fn main() {
+  var parcels = CodeMap<Parcel>.new(length: 6, min_distance: 3)
+  parcels.insert("AAAAAA", Parcel { kilos: 1.5 })
+  parcels.insert_retired("BBBBBB")
+  if edit parcels.get("AAAAAA") is some(parcel) { parcel.kilos += 1.0 }
+  if parcels.lookup("AAAAAB") is :corrected(found) { Console.print("{found.value.kilos}") }
+  if parcels.retire("AAAAAA") is some(parcel) { Console.print("{parcel.kilos}") }
+  Console.print("{parcels.size} of {parcels.entries().size}")
+}
+END
+
+stet add "$package" local/codemap
+stet build -o program
+test "$(./program)" = "2.5
+2.5
+0 of 2"

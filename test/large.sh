@@ -1,0 +1,8 @@
+#!/bin/sh
+# Runs the benchmark on large maps. It panics if any reading loses its entry.
+set -e
+work=$(mktemp -d)
+trap 'rm -rf "$work"' EXIT
+
+stet build bench/main.stet -o "$work/bench"
+"$work/bench" 200000
