@@ -23,3 +23,14 @@
 5. A retired code stays retired and keeps its distance, and such a reading of it never gets a live
    entry.
 6. Adding or retiring one code leaves every other code's value as it was.
+
+## Other rules that a user would notice
+- A symbol is one Unicode code point, and any but the mark may be in a code. Nothing is trimmed or
+  normalized, a hyphen takes a position like any other symbol, and case matters unless the two cases
+  are declared as look-alikes.
+- Look-alike groups that share a character become one group.
+- A code is always reported as it was spelled when it was stored.
+- Inserting a code again is refused, at a distance of 0. It doesn't replace the value.
+- If several codes are equally near, the oldest is the one that a refusal names, and comes first
+  among candidates.
+- A dropped or added character isn't corrected. The reading just has the wrong length.
