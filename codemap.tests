@@ -182,3 +182,13 @@ test "a code that starts out retired has to keep its distance too" {
   expect map.insert_retired("CAABBB") fails :too_close(Neighbor { code: "AAABBB", .. })
   expect map.entries().size == 2
 }
+
+fn settings_problem(min_distance: Size, look_alikes: [Str]) -> Text? {
+  _ = CodeMap<Int>.new(4, min_distance, look_alikes) catch problem { return "{problem}" }
+  none
+}
+
+test "bad settings say what's wrong" {
+  expect settings_problem(5, []) == "the minimum distance has to be from 1 to the length of a code"
+  expect settings_problem(3, ["7?"]) == "the mark for an unreadable position can't be a look-alike"
+}
