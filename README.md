@@ -72,15 +72,14 @@ Two swapped characters are two slips.
 - A lookup only settles on a code if the reading is a slight misreading of it.
 - No call forgets a code or brings a retired one back, and inserting or retiring one code leaves the
   others' values alone. `get` and `entries` return what's stored.
-- The characters of a look-alike group count as the same, and one that's in no group is like no
-  other.
+- Two characters count as the same just when they're in one look-alike group, or in groups that are
+  linked by shared characters. So separate groups stay separate.
 
 The proofs cover the index too, and are checked for maps of Int values.
 
-These are only tested, mostly against a plain model: that separate look-alike groups stay separate,
-when a reading with unreadable positions is corrected and when it gets a list, which other codes a
-list has and in what order, the counts of wrong symbols in an answer, what a refusal says, and edits
-made through `get`.
+These are only tested, mostly against a plain model: when a reading with unreadable positions is
+corrected and when it gets a list, which other codes a list has and in what order, the counts of
+wrong symbols in an answer, what a refusal says, and edits made through `get`.
 
 ## Speed
 The index splits each code into as many segments as the minimum distance. Two codes that are too

@@ -11,6 +11,9 @@ pub fn LookAlikes.new(groups: [Str]) -> LookAlikes {
   var look_alikes = LookAlikes { leaders: Map() }
   for at, group in groups {
     invariant every done in 0..at { look_alikes.unites(characters_of(groups[done])) }
+    invariant every side: List<Char> {
+      if no_group_straddles(groups, side) { look_alikes.separates(side) }
+    }
 
     look_alikes.join_all(group.char_list())
   }
@@ -25,6 +28,10 @@ fn LookAlikes.join_all(edit self, group: [Char]) {
   claim @unites(group) and @extends(old self)
   claim every loner: Char {
     if (old self).is_alone(loner) and not group.has(loner) { @is_alone(loner) }
+  }
+
+  claim every side: List<Char> {
+    if (old self).separates(side) and not straddles(group, side) { @separates(side) }
   }
 
   for character in group { @join(group[0], character) }
@@ -52,11 +59,17 @@ pub spec fn characters_of(text: Str) -> [Char] { text.chars.remaining() }
 
 pub spec fn LookAlikes.are_alike(self, a: Char, b: Char) -> Bool { @leader(a) == @leader(b) }
 
-// The characters of each group are alike, and one that's in no group is like no other.
+// The characters of each group are alike, and one that's in no group is like no other. If the
+// characters can be split in two without splitting a group, none is like one on the other side. So
+// two characters are alike just when a chain of groups links them.
 pub spec fn LookAlikes.follows(self, groups: [Str]) -> Bool {
-  (every group in groups { @unites(characters_of(group)) }) and every loner: Char {
-    if is_undeclared(groups, loner) { @is_alone(loner) }
-  }
+  (every group in groups { @unites(characters_of(group)) })
+    and (every loner: Char {
+      if is_undeclared(groups, loner) { @is_alone(loner) }
+    })
+    and every side: List<Char> {
+      if no_group_straddles(groups, side) { @separates(side) }
+    }
 }
 
 pub spec fn is_undeclared(groups: [Str], character: Char) -> Bool {
@@ -69,6 +82,25 @@ spec fn LookAlikes.unites(self, group: [Char]) -> Bool {
 
 spec fn LookAlikes.is_alone(self, loner: Char) -> Bool {
   every other: Char { other == loner or not @are_alike(loner, other) }
+}
+
+// No character in `side` is like one outside it.
+spec fn LookAlikes.separates(self, side: [Char]) -> Bool {
+  every a: Char {
+    every b: Char {
+      if @are_alike(a, b) { side.has(a) == side.has(b) }
+    }
+  }
+}
+
+// The group has a character in `side`, and one outside it.
+spec fn straddles(group: [Char], side: [Char]) -> Bool {
+  (any character in group { side.has(character) })
+    and any character in group { not side.has(character) }
+}
+
+spec fn no_group_straddles(groups: [Str], side: [Char]) -> Bool {
+  every group in groups { not straddles(characters_of(group), side) }
 }
 
 // Characters that were alike still are.

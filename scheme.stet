@@ -54,6 +54,24 @@ pub fn Scheme.correctable(self) -> Size {
   (@min_distance - 1) / 2
 }
 
+// A group that shares no character with another group gets a symbol that no other character has.
+pub proof fn separate_groups_stay_separate(
+  scheme: Scheme,
+  groups: [Str],
+  own: Size,
+  member: Char,
+  outsider: Char,
+) {
+  require scheme.look_alikes.follows(groups), own < groups.size
+  require characters_of(groups[own]).has(member), not characters_of(groups[own]).has(outsider)
+  require every other, group in groups {
+    other == own
+      or every character in characters_of(group) { not characters_of(groups[own]).has(character) }
+  }
+
+  claim scheme.symbol(member) != scheme.symbol(outsider)
+}
+
 pub spec fn Scheme.symbols_of(self, text: Str) -> [Symbol] {
   characters_of(text).map(character => @symbol(character))
 }
