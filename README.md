@@ -69,7 +69,8 @@ Two swapped characters are two slips.
 - A slight misreading with no unreadable position always gets its own entry, or `:retired` if its
   code is retired. With unreadable positions, it gets that or a list of candidates that has its own
   code. It never gets another code's entry.
-- A lookup only settles on a code if the reading is a slight misreading of it.
+- A lookup settles on a code exactly when the reading is a slight misreading of it and no other, and
+  its wrong and unreadable positions together are fewer than the minimum distance.
 - No call forgets a code or brings a retired one back, and inserting or retiring one code leaves the
   others' values alone. `get` and `entries` return what's stored.
 - Two characters count as the same just when they're in one look-alike group, or in groups that are
@@ -77,9 +78,8 @@ Two swapped characters are two slips.
 
 The proofs cover the index too, and are checked for maps of Int values.
 
-These are only tested, mostly against a plain model: when a reading with unreadable positions is
-corrected and when it gets a list, which other codes a list has and in what order, the counts of
-wrong symbols in an answer, what a refusal says, and edits made through `get`.
+These are only tested, mostly against a plain model: which other codes a list has and in what
+order, the counts of wrong symbols in an answer, what a refusal says, and edits made through `get`.
 
 ## Speed
 The index splits each code into as many segments as the minimum distance. Two codes that are too

@@ -6,7 +6,8 @@ pub module
 must only panic explicitly
 
 import ./distance {
-  Symbol, count_unreadable, count_wrong, is_readable, triangle_inequality, wrong_symbols,
+  Symbol, count_unreadable, count_wrong, is_readable, triangle_inequality, unreadable_symbols,
+  wrong_symbols,
 }
 import ./index { Index }
 import ./look_alikes { is_undeclared }
@@ -221,6 +222,9 @@ pub fn CodeMap.lookup(self, reading: Str) -> Lookup<T> {
     }
   }
 
+  // It settles on a code exactly when the reading singles that code out.
+  claim every id in 0..@spellings.size { @answers_with(result, id) == @singles_out(reading, id) }
+
   // It makes up no entry.
   claim if result is :exact(_) | :corrected(_) | :retired(_) {
     any id in 0..@spellings.size { @answers_with(result, id) }
@@ -241,6 +245,13 @@ pub fn CodeMap.lookup(self, reading: Str) -> Lookup<T> {
     if unread == 0 and likely.size > 1 {
       triangle_inequality(symbols, @index.codes[likely[0]], @index.codes[likely[1]])
     }
+  }
+
+  prove every id in 0..@spellings.size { likely.has(id) == @is_slight_misreading(reading, id) }
+  prove if likely.size > 1 {
+    likely[0] != likely[1]
+      and @is_slight_misreading(reading, likely[0])
+      and @is_slight_misreading(reading, likely[1])
   }
 
   // With more damage, it could as well be a code that fits beside this one but isn't in the map.
@@ -320,6 +331,11 @@ pub spec fn CodeMap.wrong_for(self, reading: Str, id: Int) -> Int {
   wrong_symbols(@scheme.symbols_of(reading), @scheme.symbols_of(@spellings[id]))
 }
 
+// How many of a reading's positions are unreadable.
+pub spec fn CodeMap.unread_in(self, reading: Str) -> Int {
+  unreadable_symbols(@scheme.symbols_of(reading))
+}
+
 // The text is this stored code, apart from look-alikes.
 pub spec fn CodeMap.spells(self, text: Str, id: Int) -> Bool {
   0 <= id < @spellings.size and @scheme.symbols_of(text) == @scheme.symbols_of(@spellings[id])
@@ -353,6 +369,19 @@ pub spec fn CodeMap.is_slight_misreading(self, reading: Str, id: Int) -> Bool {
   0 <= id < @spellings.size
     and @scheme.symbols_of(reading).size == @scheme.length
     and 2 * @wrong_for(reading, id) < @scheme.min_distance
+}
+
+// The reading has fewer than the minimum distance in wrong and unreadable positions together.
+pub spec fn CodeMap.is_within_reach(self, reading: Str, id: Int) -> Bool {
+  0 <= id < @spellings.size
+    and @scheme.symbols_of(reading).size == @scheme.length
+    and @wrong_for(reading, id) + @unread_in(reading) < @scheme.min_distance
+}
+
+// The reading is a slight misreading of this code and no other, and is within reach of it.
+pub spec fn CodeMap.singles_out(self, reading: Str, id: Int) -> Bool {
+  @is_within_reach(reading, id)
+    and every other in 0..@spellings.size { @is_slight_misreading(reading, other) == (other == id) }
 }
 
 // The answer is this code with its own value, or says that it's retired if it is.

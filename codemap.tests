@@ -93,6 +93,23 @@ test "a reading that's halfway between two codes isn't corrected to either" {
   expect described(map.lookup("BBAC")) == "BBBB=2 [2] or AAAA=1 [3]"
 }
 
+test "a lone code is corrected to only while the damage is less than the distance" {
+  length = 40
+  min_distance = each(1, 2, 3, 8, 15, 30, 40)
+  var map = CodeMap<Int>.new(length, min_distance)
+  map.insert("A".repeat(length), 1)
+  for unread in 1..=length {
+    for wrong in 0..=length - unread {
+      found = map.lookup("?".repeat(unread) + "X".repeat(wrong).pad_end(length - unread, 'A'))
+      match (2 * wrong < min_distance, wrong + unread < min_distance) {
+        (true, true) => expect found is :corrected(_)
+        (true, false) | (false, true) => expect found is :candidates([_])
+        (false, false) => expect found is :unknown
+      }
+    }
+  }
+}
+
 test "an empty map knows no reading" {
   expect CodeMap<Int>.new(length: 2, min_distance: 1).lookup("AB") is :unknown
 }

@@ -34,7 +34,12 @@ pub fn count_wrong(reading: [Symbol], code: [Symbol]) -> Size {
   wrong
 }
 
+pub spec fn unreadable_symbols(reading: [Symbol]) -> Int {
+  reading.count(symbol => symbol == unreadable)
+}
+
 pub fn count_unreadable(reading: [Symbol]) -> Size {
+  claim result == unreadable_symbols(reading)
   claim (result == 0) == is_readable(reading)
 
   reading.count(symbol => symbol == unreadable)

@@ -97,6 +97,12 @@ fn draw_text(edit rng: random.Rng, model: Model) -> Text {
     parts[rng.below(parts.size)] = character
   }
 
+  // A tear or a blot can hide any number of positions, however small the distance is.
+  if rng.below(8) == 0 {
+    start = rng.below(parts.size)
+    for at in start..=start + rng.below(parts.size - start) { parts[at] = "?" }
+  }
+
   match rng.below(40) {
     0 => parts.push("A")
     1 => _ = parts.pop()
