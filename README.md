@@ -47,7 +47,8 @@ To save a map, save all of its `entries()`, including the retired ones. To load 
 
 ## What a lookup returns
 A reading is a *slight misreading* of a code if its wrong symbols number fewer than half the minimum
-distance. Look-alikes and unreadable positions aren't wrong symbols.
+distance. Look-alikes and unreadable positions aren't wrong symbols. It's *near* a code if it's a
+slight misreading of it, or its wrong and unreadable positions together are fewer than that distance.
 
 | Answer | When |
 |-|-|
@@ -71,6 +72,9 @@ Two swapped characters are two slips.
   code. It never gets another code's entry.
 - A lookup settles on a code exactly when the reading is a slight misreading of it and no other, and
   its wrong and unreadable positions together are fewer than the minimum distance.
+- Any other reading of the right length gets a list of just the stored codes that it's near, each
+  once and with its own value. The fewest wrong symbols come first, and then the oldest code. If it's
+  near none, it's `:unknown`. The counts of wrong symbols in every answer are right.
 - No call forgets a code or brings a retired one back, and inserting or retiring one code leaves the
   others' values alone. `get` and `entries` return what's stored.
 - Two characters count as the same just when they're in one look-alike group, or in groups that are
@@ -78,8 +82,8 @@ Two swapped characters are two slips.
 
 The proofs cover the index too, and are checked for maps of Int values.
 
-These are only tested, mostly against a plain model: which other codes a list has and in what
-order, the counts of wrong symbols in an answer, what a refusal says, and edits made through `get`.
+These are only tested, mostly against a plain model: what a refusal says, and edits made through
+`get`.
 
 ## Speed
 The index splits each code into as many segments as the minimum distance. Two codes that are too

@@ -9,8 +9,8 @@ import ./distance {
   Symbol, count_unreadable, count_wrong, is_readable, triangle_inequality, unreadable_symbols,
   wrong_symbols,
 }
-import ./index { Index }
-import ./look_alikes { is_undeclared }
+import ./index { Index, is_increasing }
+import ./look_alikes { characters_of, is_undeclared }
 import ./scheme { Scheme }
 
 pub type SchemeError = scheme.SchemeError
@@ -225,9 +225,30 @@ pub fn CodeMap.lookup(self, reading: Str) -> Lookup<T> {
   // It settles on a code exactly when the reading singles that code out.
   claim every id in 0..@spellings.size { @answers_with(result, id) == @singles_out(reading, id) }
 
-  // It makes up no entry.
+  // It makes up no entry, and counts the wrong symbols correctly.
   claim if result is :exact(_) | :corrected(_) | :retired(_) {
     any id in 0..@spellings.size { @answers_with(result, id) }
+  }
+
+  claim if result is :exact(entry) | :corrected(entry) {
+    every id in 0..@spellings.size {
+      if @answers_with(result, id) { entry.wrong == @wrong_for(reading, id) }
+    }
+  }
+
+  // Otherwise it lists the codes that the reading is near, if there are any.
+  claim (result is :unknown)
+    == (@has_right_length(reading) and every id in 0..@spellings.size { not @is_near(reading, id) })
+  claim if result is :candidates(codes) {
+    not codes.is_empty()
+      and (every id in 0..@spellings.size { @offers(result, id) == @is_near(reading, id) })
+      and @are_ranked(codes, @scheme.symbols_of(reading))
+  }
+
+  // A reading is turned away for its length just when that's wrong.
+  claim match result {
+    :wrong_length(lengths) => @is_wrong_length(reading, lengths)
+    else => @has_right_length(reading)
   }
 
   symbols = @scheme.symbols(reading)
@@ -261,6 +282,10 @@ pub fn CodeMap.lookup(self, reading: Str) -> Lookup<T> {
 
   reach = @scheme.min_distance - 1 - unread
   near = if reach > @scheme.correctable() { @index.within(symbols, reach) } else { likely }
+
+  // Both kinds of nearness limit the wrong symbols, so the larger limit takes in both.
+  prove every id in 0..@spellings.size { near.has(id) == @is_near(reading, id) }
+
   if near.is_empty() { :unknown } else { @shortlist(symbols, near) }
 }
 
@@ -270,6 +295,9 @@ fn CodeMap.answer(self, reading: [Symbol], id: Size) -> Lookup<T> {
   require id < @spellings.size, reading.size == @scheme.length
   claim every other in 0..@spellings.size { @answers_with(result, other) == (other == id) }
   claim result is :retired(_) or (result is :exact(_)) == (reading == @index.codes[id])
+  claim if result is :exact(entry) | :corrected(entry) {
+    entry.wrong == wrong_symbols(reading, @index.codes[id])
+  }
 
   value = @values[id] else return :retired(@spellings[id])
   found = Match { code: @spellings[id], value, wrong: @wrong(reading, id) }
@@ -279,7 +307,9 @@ fn CodeMap.answer(self, reading: [Symbol], id: Size) -> Lookup<T> {
 fn CodeMap.shortlist(self, reading: [Symbol], ids: [Size]) -> Lookup<T> {
   from self
   proved require reading.size == @scheme.length, every id in ids { id < @spellings.size }
-  claim result is :candidates(_) and every id in ids { @offers(result, id) }
+  proved require is_increasing(ids)
+  claim every id in 0..@spellings.size { @offers(result, id) == ids.has(id) }
+  claim result is :candidates(codes) and codes.size == ids.size and @are_ranked(codes, reading)
 
   ranked = ids.sorted_by(id => @wrong(reading, id))
   :candidates(ranked.map(id => @candidate(reading, id)))
@@ -331,6 +361,17 @@ pub spec fn CodeMap.wrong_for(self, reading: Str, id: Int) -> Int {
   wrong_symbols(@scheme.symbols_of(reading), @scheme.symbols_of(@spellings[id]))
 }
 
+pub spec fn CodeMap.has_right_length(self, text: Str) -> Bool {
+  characters_of(text).size == @scheme.length
+}
+
+// The text has the wrong length, and these are the two lengths.
+pub spec fn CodeMap.is_wrong_length(self, text: Str, lengths: WrongLength) -> Bool {
+  not @has_right_length(text)
+    and lengths.expected == @scheme.length
+    and lengths.found == characters_of(text).size
+}
+
 // How many of a reading's positions are unreadable.
 pub spec fn CodeMap.unread_in(self, reading: Str) -> Int {
   unreadable_symbols(@scheme.symbols_of(reading))
@@ -378,6 +419,11 @@ pub spec fn CodeMap.is_within_reach(self, reading: Str, id: Int) -> Bool {
     and @wrong_for(reading, id) + @unread_in(reading) < @scheme.min_distance
 }
 
+// The code is one of "the remaining candidates" for the reading.
+pub spec fn CodeMap.is_near(self, reading: Str, id: Int) -> Bool {
+  @is_slight_misreading(reading, id) or @is_within_reach(reading, id)
+}
+
 // The reading is a slight misreading of this code and no other, and is within reach of it.
 pub spec fn CodeMap.singles_out(self, reading: Str, id: Int) -> Bool {
   @is_within_reach(reading, id)
@@ -402,5 +448,34 @@ pub spec fn CodeMap.offers(self, found: Lookup<T>, id: Int) -> Bool {
 
   found is :candidates(codes) and any each in codes {
     each.code == @spellings[id] and identical(each.value, @values[id])
+  }
+}
+
+// Each candidate is a stored code with its own value and count of wrong symbols, and none is listed
+// twice. Those with the fewest wrong symbols come first, and then the oldest.
+pub spec fn CodeMap.are_ranked(self, codes: [Candidate<T>], reading: [Symbol]) -> Bool {
+  (every each in codes {
+    any id in 0..@spellings.size { @describes(each, reading, id) }
+  })
+    and codes.all_distinct(each => each.code)
+    and every later in 0..codes.size {
+      every earlier in 0..later { @ranks_before(codes[earlier], codes[later]) }
+    }
+}
+
+spec fn CodeMap.describes(self, candidate: Candidate<T>, reading: [Symbol], id: Int) -> Bool {
+  0 <= id < @spellings.size
+    and candidate.code == @spellings[id]
+    and identical(candidate.value, @values[id])
+    and candidate.wrong == wrong_symbols(reading, @index.codes[id])
+}
+
+spec fn CodeMap.ranks_before(self, a: Candidate<T>, b: Candidate<T>) -> Bool {
+  a.wrong < b.wrong or (a.wrong == b.wrong and @is_older(a.code, b.code))
+}
+
+spec fn CodeMap.is_older(self, a: Str, b: Str) -> Bool {
+  any later in 0..@spellings.size {
+    @spellings[later] == b and any earlier in 0..later { @spellings[earlier] == a }
   }
 }

@@ -174,7 +174,7 @@ pub spec fn Index.lists_within(self, ids: [Size], reading: [Symbol], max_wrong: 
     }
 }
 
-spec fn is_increasing(ids: [Size]) -> Bool {
+pub spec fn is_increasing(ids: [Size]) -> Bool {
   every later in 0..ids.size {
     every earlier in 0..later { ids[earlier] < ids[later] }
   }
