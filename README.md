@@ -70,6 +70,10 @@ Two swapped characters are two slips.
 - A slight misreading with no unreadable position always gets its own entry, or `:retired` if its
   code is retired. With unreadable positions, it gets that or a list of candidates that has its own
   code. It never gets another code's entry.
+- If its wrong and unreadable positions together are fewer than half the minimum distance, a reading
+  always gets its own entry or `:retired`, and never a list.
+- A code that was never stored, but would be accepted, isn't taken for a stored one because some of
+  it is unreadable.
 - A lookup settles on a code exactly when the reading is a slight misreading of it and no other, and
   its wrong and unreadable positions together are fewer than the minimum distance.
 - Any other reading of the right length gets a list of just the stored codes that it's near, each

@@ -3,6 +3,8 @@
 
 pub module
 
+part laws
+
 must only panic explicitly
 
 import ./distance {

@@ -49,8 +49,16 @@ pub spec fn is_readable(symbols: [Symbol]) -> Bool {
   every symbol in symbols { symbol != unreadable }
 }
 
-// Wherever two codes differ, a reading with no unreadable position contradicts one of them.
+// Wherever two codes differ, a reading contradicts one of them or is unreadable.
 pub proof fn triangle_inequality(reading: [Symbol], a: [Symbol], b: [Symbol]) {
-  require reading.size == a.size == b.size, is_readable(reading)
-  claim wrong_symbols(a, b) <= wrong_symbols(reading, a) + wrong_symbols(reading, b)
+  require reading.size == a.size == b.size
+  claim wrong_symbols(a, b)
+    <= wrong_symbols(reading, a) + wrong_symbols(reading, b) + unreadable_symbols(reading)
+
+  prove every end in 0..=reading.size {
+    wrong_before(a, b, end)
+      <= wrong_before(reading, a, end)
+        + wrong_before(reading, b, end)
+        + unreadable_symbols(reading[..end])
+  }
 }

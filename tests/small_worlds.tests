@@ -57,3 +57,30 @@ test "no slight misreading gets another code's entry, or misses its own" {
     }
   }
 }
+
+test "light damage is always corrected, even if unreadable positions count as wrong" {
+  min_distance = each(1..=length)
+  map = full_map(min_distance)
+  entries = map.entries()
+  for reading in all_texts("ABC?") {
+    for own in entries {
+      if 2 * (wrong_symbols(reading, own.code) + reading.count("?")) >= min_distance { continue }
+      expect match map.lookup(reading) {
+        :exact(entry) | :corrected(entry) => entry.value == own.code
+        :retired(code) => code == own.code
+        :candidates(_) | :unknown | :wrong_length(_) => false
+      }
+    }
+  }
+}
+
+test "a smudged label that was never stored gets no entry, if its code would be accepted" {
+  var map = CodeMap<Text>.new(length, each(1..=length))
+  map.insert("AAAAA", "the only code")
+  strangers = all_texts("AB").filter(code => map.refusal(code) is none)
+  for reading in all_texts("AB?") {
+    if strangers.any(code => wrong_symbols(reading, code) == 0) {
+      expect map.lookup(reading) is :candidates(_) | :unknown
+    }
+  }
+}

@@ -1,0 +1,38 @@
+// What a user can count on from `lookup`, worded without its rule for settling on a code. If that
+// rule were wrong, its own claims would share the mistake, and these wouldn't.
+
+part of codemap
+
+// Even if unreadable positions are counted as wrong symbols, a reading with fewer than half the
+// minimum distance in them finds its own entry, and nobody is asked to choose from a list.
+pub proof fn light_damage_is_always_corrected(map: CodeMap<Int>, reading: Str, own: Size) {
+  require own < map.spellings.size, map.has_right_length(reading)
+  require 2 * (map.wrong_for(reading, own) + map.unread_in(reading)) < map.scheme.min_distance
+  claim map.answers_with(map.lookup(reading), own)
+
+  prove every other in 0..map.spellings.size {
+    other == own or not map.is_slight_misreading(reading, other)
+  } by {
+    triangle_inequality(
+      map.scheme.symbols_of(reading),
+      map.index.codes[own],
+      map.index.codes[other],
+    )
+  }
+}
+
+// Say that a label was printed with a code that the map would accept, but was never stored. However
+// much of it is unreadable, it isn't taken for a stored code if the rest is read correctly.
+pub proof fn smudged_stranger_gets_no_entry(map: CodeMap<Int>, reading: Str, stranger: Str) {
+  require map.has_room_for(stranger), map.has_right_length(reading)
+  require wrong_symbols(map.scheme.symbols_of(reading), map.scheme.symbols_of(stranger)) == 0
+  claim map.lookup(reading) is :candidates(_) | :unknown
+
+  prove every id in 0..map.spellings.size { not map.is_within_reach(reading, id) } by {
+    triangle_inequality(
+      map.scheme.symbols_of(reading),
+      map.scheme.symbols_of(stranger),
+      map.index.codes[id],
+    )
+  }
+}
