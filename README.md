@@ -66,7 +66,8 @@ Two swapped characters are two slips.
 ## What's proved
 - Every two stored codes, live or retired, differ in at least the chosen number of positions.
 - A code is accepted exactly when it has the right length, has no mark, and is that far from all the
-  others. A refused code changes nothing.
+  others. A refused code changes nothing. The refusal gives the true reason, and if that's a stored
+  code, it's the nearest one.
 - A slight misreading with no unreadable position always gets its own entry, or `:retired` if its
   code is retired. With unreadable positions, it gets that or a list of candidates that has its own
   code. It never gets another code's entry.
@@ -86,8 +87,8 @@ Two swapped characters are two slips.
 
 The proofs cover the index too, and are checked for maps of Int values.
 
-These are only tested, mostly against a plain model: what a refusal says, and edits made through
-`get`.
+These are only tested, mostly against a plain model: the wording of a refusal, and edits made
+through `get`.
 
 ## Speed
 The index splits each code into as many segments as the minimum distance. Two codes that are too

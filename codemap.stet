@@ -125,6 +125,7 @@ pub fn CodeMap.new(
 pub fn CodeMap.insert(edit self, code: Str, take value: T) fails Refusal {
   claim succeeds == (old self).has_room_for(code)
   claim if succeeds { @adds_to(old self, code, some(old value)) } else { identical(self, old self) }
+  claim if fails reason { @is_reason(reason, code) }
 
   @store(code, value)
 }
@@ -133,6 +134,7 @@ pub fn CodeMap.insert(edit self, code: Str, take value: T) fails Refusal {
 pub fn CodeMap.insert_retired(edit self, code: Str) fails Refusal {
   claim succeeds == (old self).has_room_for(code)
   claim if succeeds { @adds_to(old self, code, none) } else { identical(self, old self) }
+  claim if fails reason { @is_reason(reason, code) }
 
   @store(code, none)
 }
@@ -140,6 +142,7 @@ pub fn CodeMap.insert_retired(edit self, code: Str) fails Refusal {
 fn CodeMap.store(edit self, code: Str, take value: T?) fails Refusal {
   claim succeeds == (old self).has_room_for(code)
   claim if succeeds { @adds_to(old self, code, old value) } else { identical(self, old self) }
+  claim if fails reason { @is_reason(reason, code) }
 
   if @refusal(code) is some(reason) { fail reason }
   @index.add(@scheme.symbols(code))
@@ -151,6 +154,7 @@ fn CodeMap.store(edit self, code: Str, take value: T?) fails Refusal {
 // Says why `insert` would refuse a code, or returns none if it would accept it.
 pub fn CodeMap.refusal(self, code: Str) -> Refusal? {
   claim (result is none) == @has_room_for(code)
+  claim if result is some(reason) { @is_reason(reason, code) }
 
   symbols = @scheme.symbols(code)
   if symbols.size != @scheme.length {
@@ -388,6 +392,31 @@ pub spec fn CodeMap.has_room_for(self, code: Str) -> Bool {
   @scheme.symbols_of(code).size == @scheme.length
     and is_readable(@scheme.symbols_of(code))
     and every id in 0..@spellings.size { @wrong_for(code, id) >= @scheme.min_distance }
+}
+
+// The refusal gives the first thing that's wrong with the code.
+pub spec fn CodeMap.is_reason(self, refusal: Refusal, code: Str) -> Bool {
+  match refusal {
+    :wrong_length(lengths) => @is_wrong_length(code, lengths)
+    :unreadable => @has_right_length(code) and @unread_in(code) > 0
+    :too_close(neighbor) => @has_right_length(code)
+      and @unread_in(code) == 0
+      and neighbor.distance < @scheme.min_distance
+      and any id in 0..@spellings.size {
+        @is_nearest(code, id)
+          and neighbor.code == @spellings[id]
+          and neighbor.distance == @wrong_for(code, id)
+          and neighbor.is_retired == (@values[id] is none)
+      }
+  }
+}
+
+// No stored code is nearer to the text than this one, and no older one is as near.
+spec fn CodeMap.is_nearest(self, text: Str, id: Int) -> Bool {
+  require 0 <= id < @spellings.size
+
+  (every other in 0..@spellings.size { @wrong_for(text, id) <= @wrong_for(text, other) })
+    and every older in 0..id { @wrong_for(text, id) < @wrong_for(text, older) }
 }
 
 // This map is the earlier one with one more code.
