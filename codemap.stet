@@ -5,7 +5,7 @@ pub module
 
 part laws
 
-must only panic explicitly
+must not panic
 
 import ./distance {
   Symbol, count_unreadable, count_wrong, is_readable, triangle_inequality, unreadable_symbols,
@@ -173,14 +173,7 @@ pub fn CodeMap.refusal(self, code: Str) -> Refusal? {
 }
 
 // Returns a live code's value, which you can change in place. It corrects nothing.
-pub fn CodeMap.get(self, code: Str) -> edit T? {
-  id = try @id_of(code)
-
-  // A plain index is proved safe here, but not in a program that imports the package, which then
-  // doesn't build.
-  edit slot = @values.get(id) else panic("every id has a slot for its value")
-  try slot
-}
+pub fn CodeMap.get(self, code: Str) -> edit T? { try @values[try @live_id_of(code)] }
 
 // Takes a live code out of use for good, and returns its value. The code goes on keeping others at
 // a distance. Like `get`, this corrects nothing, and returns none for any other text.
@@ -326,6 +319,15 @@ fn CodeMap.candidate(self, reading: [Symbol], id: Size) -> Candidate<T> {
   require id < @spellings.size, reading.size == @scheme.length
 
   Candidate { code: @spellings[id], value: @values[id], wrong: @wrong(reading, id) }
+}
+
+// An importing program can't use the map's claims to show that the index in `get` is in range. This
+// function's claim follows from its own index, so that's enough for `get` there too.
+fn CodeMap.live_id_of(self, code: Str) -> Size? {
+  claim if result is some(id) { id < @values.size }
+
+  id = try @id_of(code)
+  if @values[id] is none { none } else { id }
 }
 
 fn CodeMap.id_of(self, code: Str) -> Size? {

@@ -1,6 +1,6 @@
 #!/bin/sh
-# Adds the package to a new program, as a user would, and builds and runs that. A program checks the
-# package's generic code again for its own types, so it can fail to build where the package passes.
+# Adds the package to a new program, as a user would, and proves, builds and runs that. A program
+# checks the package's generic code again for its own types, so it can fail where the package passes.
 set -e
 package=$PWD
 work=$(mktemp -d)
@@ -10,6 +10,8 @@ mkdir "$work/src"
 cp package.stet "$work"
 cd "$work"
 cat > src/main.stet <<'END'
+must not panic
+
 import local/codemap { CodeMap }
 
 // A value that can't be copied or compared.
@@ -26,7 +28,14 @@ fn main() {
 }
 END
 
-stet add "$package" local/codemap
+stet add "$package" local/codemap > added.txt 2>&1 || { cat added.txt; exit 1; }
+if grep -E 'panic|unproved' added.txt; then
+  echo "importers are told that the package could panic"
+  exit 1
+fi
+
+# A plain build accepts guards that a release rejects.
+stet prove
 stet build -o program
 test "$(./program)" = "2.5
 2.5
