@@ -84,6 +84,8 @@ Two swapped characters are two slips.
   others' values alone. `get` and `entries` return what's stored.
 - Two characters count as the same just when they're in one look-alike group, or in groups that are
   linked by shared characters. So separate groups stay separate.
+- A lookup only falls back on a scan of all the codes if more than half the minimum distance is
+  unreadable, and no other call does. How much work the index saves is only tested.
 - No call panics, though one can run out of memory. A program that imports the package proves this
   again for its own type of value.
 

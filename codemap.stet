@@ -26,6 +26,7 @@ pub type CodeMap<T: Owned> {
   pub readonly size: Size,  // The number of live codes.
 }
   claim @values.size == @spellings.size == @index.codes.size and @index.length() == @scheme.length
+  claim @index.segment_count() == @scheme.min_distance
   claim @size == @values.count(value => value is not none)
   claim every id, code in @index.codes {
     code == @scheme.symbols_of(@spellings[id]) and is_readable(code)
@@ -36,6 +37,9 @@ pub type CodeMap<T: Owned> {
 
   // No code is ever forgotten or brought back. `get` lends only a live code's value.
   claim every pub method except [get] { @remembers(old self) }
+
+  // Only a lookup ever scans all the codes.
+  claim every pub method except [get, lookup] { Index.scan never called }
 
 // Why a code can't be stored.
 pub type Refusal = wrong_length(WrongLength) | unreadable | too_close(Neighbor)
@@ -155,6 +159,7 @@ fn CodeMap.store(edit self, code: Str, take value: T?) fails Refusal {
 pub fn CodeMap.refusal(self, code: Str) -> Refusal? {
   claim (result is none) == @has_room_for(code)
   claim if result is some(reason) { @is_reason(reason, code) }
+  claim Index.scan never called
 
   symbols = @scheme.symbols(code)
   if symbols.size != @scheme.length {
@@ -250,6 +255,9 @@ pub fn CodeMap.lookup(self, reading: Str) -> Lookup<T> {
     else => @has_right_length(reading)
   }
 
+  // It uses the index, unless more than half the minimum distance is unreadable.
+  claim before Index.scan { 2 * @unread_in(reading) > @scheme.min_distance }
+
   symbols = @scheme.symbols(reading)
   if symbols.size != @scheme.length {
     return :wrong_length(WrongLength { expected: @scheme.length, found: symbols.size })
@@ -292,6 +300,7 @@ pub fn CodeMap.lookup(self, reading: Str) -> Lookup<T> {
 fn CodeMap.answer(self, reading: [Symbol], id: Size) -> Lookup<T> {
   from self
   require id < @spellings.size, reading.size == @scheme.length
+  claim result is :exact(_) | :corrected(_) | :retired(_)
   claim every other in 0..@spellings.size { @answers_with(result, other) == (other == id) }
   claim result is :retired(_) or (result is :exact(_)) == (reading == @index.codes[id])
   claim if result is :exact(entry) | :corrected(entry) {
@@ -333,6 +342,7 @@ fn CodeMap.live_id_of(self, code: Str) -> Size? {
 fn CodeMap.id_of(self, code: Str) -> Size? {
   claim if result is some(id) { id < @values.size }
   claim every id in 0..@values.size { (result == id) == @spells(code, id) }
+  claim Index.scan never called
 
   symbols = @scheme.symbols(code)
   if symbols.size != @scheme.length or count_unreadable(symbols) > 0 { return none }
@@ -370,7 +380,7 @@ pub spec fn CodeMap.wrong_for(self, reading: Str, id: Int) -> Int {
 }
 
 pub spec fn CodeMap.has_right_length(self, text: Str) -> Bool {
-  characters_of(text).size == @scheme.length
+  @scheme.symbols_of(text).size == @scheme.length
 }
 
 // The text has the wrong length, and these are the two lengths.
@@ -448,7 +458,7 @@ pub spec fn CodeMap.is_slight_misreading(self, reading: Str, id: Int) -> Bool {
 // The reading has fewer than the minimum distance in wrong and unreadable positions together.
 pub spec fn CodeMap.is_within_reach(self, reading: Str, id: Int) -> Bool {
   0 <= id < @spellings.size
-    and @scheme.symbols_of(reading).size == @scheme.length
+    and @has_right_length(reading)
     and @wrong_for(reading, id) + @unread_in(reading) < @scheme.min_distance
 }
 

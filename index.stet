@@ -1,6 +1,6 @@
 // Finds the stored codes that are close to a reading, by comparing it with just those that share
 // one of its segments.
-import ./distance { Symbol, count_wrong, wrong_symbols }
+import ./distance { Symbol, count_wrong, unreadable_symbols, wrong_symbols }
 import ./segments { Layout, Segment, misses_are_wrong_symbols }
 import ./sketch { Sketch, never_overstates }
 
@@ -20,6 +20,7 @@ type Posting { id: Size, sketch: Sketch }
 pub fn Index.new(length: Size, segment_count: Size) -> Index {
   require segment_count >= 1
   claim result.codes.is_empty() and result.length() == length
+  claim result.segment_count() == segment_count
 
   Index { codes: [], layout: Layout.balanced(length, segment_count, []), buckets: Map() }
 }
@@ -29,6 +30,7 @@ pub fn Index.length(self) -> Size { @layout.segment_at.size }
 pub fn Index.add(edit self, take code: List<Symbol>) {
   require code.size == @length()
   claim @codes == old @codes + [old code] and @length() == (old self).length()
+  claim @segment_count() == (old self).segment_count()
 
   @codes.push(code)
   file(edit @buckets, @layout, @codes, @codes.size - 1)
@@ -39,6 +41,7 @@ pub fn Index.add(edit self, take code: List<Symbol>) {
 
 fn Index.rebalance(edit self) {
   claim @codes == old @codes and @length() == (old self).length()
+  claim @segment_count() == (old self).segment_count()
 
   @layout = Layout.balanced(@length(), @layout.count, @codes)
   @buckets.clear()
@@ -75,6 +78,9 @@ fn post(edit buckets: Buckets, hash: u64, posting: Posting) {
 pub fn Index.within(self, reading: [Symbol], max_wrong: Size) -> List<Size> {
   require reading.size == @length()
   claim @lists_within(result, reading, max_wrong)
+
+  // It only falls back on a scan if there's enough damage to spoil every segment.
+  claim before Index.scan { max_wrong + unreadable_symbols(reading) >= @segment_count() }
 
   segments = @layout.split(reading)
   readable = @readable_by_rarity(segments)
@@ -129,6 +135,7 @@ fn Index.search_bucket(self, hash: u64, reading: [Symbol], max_wrong: Size) -> L
 fn Index.readable_by_rarity(self, segments: [Segment]) -> List<Size> {
   claim result.all_distinct(number => number)
   claim every number in result { number < segments.size and segments[number].is_readable }
+  claim result.size == segments.count(segment => segment.is_readable)
 
   var numbers = List<Size>()
   for number, segment in segments {
@@ -160,6 +167,8 @@ fn Index.scan(self, reading: [Symbol], max_wrong: Size) -> List<Size> {
 }
 
 // The claims above are written in terms of these definitions.
+
+pub spec fn Index.segment_count(self) -> Int { @layout.count }
 
 pub spec fn Index.is_within(self, id: Int, reading: [Symbol], max_wrong: Int) -> Bool {
   0 <= id < @codes.size and wrong_symbols(reading, @codes[id]) <= max_wrong

@@ -2,7 +2,9 @@
 //
 // A wrong symbol spoils only one segment. So if a reading has at most n wrong symbols, then of any
 // n + 1 readable segments, at least one has the same hash as the code's.
-import ./distance { Symbol, is_wrong_at, unreadable, wrong_before, wrong_symbols }
+import ./distance {
+  Symbol, is_wrong_at, unreadable, unreadable_symbols, wrong_before, wrong_symbols,
+}
 
 // Says which of `count` segments each position belongs to.
 pub data Layout { count: Size, segment_at: List<Size> }
@@ -49,8 +51,14 @@ pub fn Layout.split(self, symbols: [Symbol]) -> List<Segment> {
   claim result.size == @count
   claim every number, segment in result { segment == @segment(symbols, number) }
 
+  // An unreadable position spoils only one segment.
+  claim result.count(segment => segment.is_readable) >= @count - unreadable_symbols(symbols)
+
   var segments = List.filled_by(@count, number => Segment.empty(number))
   for at, symbol in symbols {
+    invariant segments.count(segment => segment.is_readable)
+      >= @count - unreadable_symbols(symbols[..at])
+
     number = @segment_at[at]
     segments[number] = segments[number].extended(symbol)
   }

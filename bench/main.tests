@@ -1,0 +1,45 @@
+// The calls whose work test/work.py counts. The index should answer each without a scan.
+type Call = exact | slipped | smudged | half_smudged | unknown | get | insert | retire
+
+const calls_per_run = 100
+
+// Fills a map with `count` codes, and then makes one kind of call on many of them. With no call,
+// it does all the rest, so the difference in work is that of the calls.
+fn run(shape: Size, count: Size, call: Call?) {
+  (pattern, min_distance) = shapes[shape]
+  var rng = random.new(1), map = CodeMap<Int>.new(pattern.size, min_distance)
+  while map.size < count {
+    map.insert(random_code(edit rng, pattern), map.size) catch _ {}
+  }
+
+  // The codes come from all over the map, or a search from one end could stop early and seem quick.
+  codes = map.entries().map(entry => "{entry.code}")
+  for step in 0..calls_per_run {
+    number = step * count / calls_per_run
+    code = codes[number]
+    slipped = damaged(edit rng, code, (min_distance - 1) / 2, '!')
+    smudged = damaged(edit rng, code, 1, '?')
+    half_smudged = damaged(edit rng, code, min_distance / 2, '?')
+    unknown = damaged(edit rng, code, min_distance, '!')
+    expect match call {
+      some(:exact) => leads_to(map.lookup(code), number)
+      some(:slipped) => leads_to(map.lookup(slipped), number)
+      some(:smudged) => leads_to(map.lookup(smudged), number)
+      some(:half_smudged) => leads_to(map.lookup(half_smudged), number)
+      some(:unknown) => map.lookup(unknown) is :unknown
+      some(:get) => map.get(code) == number
+      some(:insert) => is_accepted(edit map, random_code(edit rng, pattern))
+      some(:retire) => map.retire(code) == number
+      none => true
+    }
+  }
+}
+
+fn is_accepted(edit map: CodeMap<Int>, code: Str) -> Bool {
+  map.insert(code, 0) catch _ { return false }
+  true
+}
+
+test "each call whose work is counted gives the right answer" {
+  run(each(0..shapes.size), calls_per_run, each(Call.all))
+}

@@ -1,0 +1,39 @@
+#!/usr/bin/env python3
+# Checks that each call uses the index, by counting its work in a small map and in a large one. A
+# scan gives the same answers, so no other test would notice one. Unlike a time, a count of work
+# doesn't depend on the machine or its load.
+import json
+import subprocess
+import sys
+
+SMALL, LARGE = 300, 9600  # Neither is just below a power of two, where an insert rebuilds the index.
+MAX_GROWTH = 4            # A scan's work would grow about 32 times.
+
+
+def work(count, calls):
+    """Returns the work of bench/main.tests' `run`, by the shape's number and the call, if any."""
+    line = f"run(each(0..shapes.size), {count}, {calls})"
+    command = ["stet", "eval", "bench/main.stet", "--cost", "--json", "--for", "5m", line]
+    report = json.loads(subprocess.run(command, stdout=subprocess.PIPE, check=True).stdout)
+    [result] = report["lines"]
+    assert result["is_complete"] and result["cases"], result
+    assert all(case["ending"] == "finished" for case in result["cases"]), result
+    return {tuple(case["choices"]): case["work"] for case in result["cases"]}
+
+
+def work_by_call(count):
+    filling = work(count, "none")
+    by_call = {(shape, "filling, per code"): total / count for (shape,), total in filling.items()}
+    for (shape, call), total in work(count, "each(Call.all)").items():
+        by_call[shape, call] = total - filling[shape,]
+    return by_call
+
+
+small, large = work_by_call(SMALL), work_by_call(LARGE)
+growth = {key: large[key] / small[key] for key in small}
+for (shape, call), times in sorted(growth.items()):
+    print(f"shape {shape}, {call}: {times:.1f} times the work")
+
+too_slow = [key for key, times in growth.items() if times > MAX_GROWTH]
+if too_slow:
+    sys.exit(f"work grew more than {MAX_GROWTH} times for {too_slow}")
