@@ -54,11 +54,4 @@ pub proof fn triangle_inequality(reading: [Symbol], a: [Symbol], b: [Symbol]) {
   require reading.size == a.size == b.size
   claim wrong_symbols(a, b)
     <= wrong_symbols(reading, a) + wrong_symbols(reading, b) + unreadable_symbols(reading)
-
-  prove every end in 0..=reading.size {
-    wrong_before(a, b, end)
-      <= wrong_before(reading, a, end)
-        + wrong_before(reading, b, end)
-        + unreadable_symbols(reading[..end])
-  }
 }
