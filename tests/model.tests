@@ -130,6 +130,11 @@ test "the map agrees with a plain list" (length: Length, seed: u64) {
     if rng.below(4) == 0 {
       expect map.retire(text) == live_value
       if position is some(at) { model.stored[at].value = none }
+    } else if live_value is not none and rng.below(2) == 0 {
+      // Edits repeat a few values, so that one can't pass by finding an equal value elsewhere.
+      changed = -rng.below(2)
+      if edit map.get(text) is some(value) { value = changed }
+      if position is some(at) { model.stored[at].value = changed }
     } else {
       value: Int? = if rng.below(8) == 0 { none } else { step }
       expect store(edit map, text, value) == model.refusal(text)
