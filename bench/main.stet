@@ -24,6 +24,8 @@ fn random_code(edit rng: random.Rng, pattern: Str) -> Text {
 
 // Replaces `count` different positions with `character`.
 fn damaged(edit rng: random.Rng, code: Str, count: Size, character: Char) -> Text {
+  require count <= code.size
+
   var characters = code.char_list(), positions = List.filled_by(code.size, at => at)
   rng.shuffle(edit positions)
   for at in positions[..count] { characters[at] = character }
