@@ -241,8 +241,10 @@ pub fn CodeMap.lookup(self, reading: Str) -> Lookup<T> {
   }
 
   // Otherwise it lists the codes that the reading is near, if there are any.
-  claim (result is :unknown)
-    == (@has_right_length(reading) and every id in 0..@spellings.size { not @is_near(reading, id) })
+  claim if result is :unknown {
+    every id in 0..@spellings.size { not @is_near(reading, id) }
+  }
+
   claim if result is :candidates(codes) {
     not codes.is_empty()
       and (every id in 0..@spellings.size { @offers(result, id) == @is_near(reading, id) })

@@ -1,5 +1,5 @@
-// What a user can count on from `lookup`, worded without its rule for settling on a code. If that
-// rule were wrong, its own claims would share the mistake, and these wouldn't.
+// What a user can count on from `lookup`. These are worded without its rule for settling on a code,
+// so they wouldn't share a mistake in that rule.
 
 part of codemap
 
@@ -35,4 +35,11 @@ pub proof fn smudged_stranger_gets_no_entry(map: CodeMap<Int>, reading: Str, str
       map.index.codes[id],
     )
   }
+}
+
+// A reading that resembles no stored code is never offered one, and only such a reading is unknown.
+pub proof fn unknown_means_near_no_code(map: CodeMap<Int>, reading: Str) {
+  claim (map.lookup(reading) is :unknown)
+    == (map.has_right_length(reading)
+      and every id in 0..map.spellings.size { not map.is_near(reading, id) })
 }
