@@ -5,6 +5,7 @@
   wrong symbols never gets another code's entry, however many positions are unreadable. The price
   is that it may get a list of candidates, with its own code among them, where a decoder that counts
   two unreadable positions as one wrong symbol would pick an entry, and sometimes the wrong one.
+  If it is a wrong symbol, rule 3 still holds.
 - **How far does "never corrected into a live one" go?** As far as correction does: to readings with
   fewer than half the minimum distance in wrong symbols. A worse reading of a retired code can be
   the very same text as a slight misreading of a live one, which the spec says has to be corrected.
@@ -23,6 +24,11 @@
 5. A retired code stays retired and keeps its distance, and such a reading of it never gets a live
    entry.
 6. Adding or retiring one code leaves every other code's value as it was.
+7. Unreadable positions alone never turn a code that would be accepted, but isn't stored, into a
+   stored one.
+8. No call panics.
+9. A search for close codes uses the index, unless the reading's unreadable positions are more than
+   half the minimum distance.
 
 ## Other rules that a user would notice
 - A symbol is one Unicode code point, and any but the mark may be in a code. Nothing is trimmed or

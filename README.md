@@ -48,7 +48,8 @@ To save a map, save all of its `entries()`, including the retired ones. To load 
 ## What a lookup returns
 A reading is a *slight misreading* of a code if its wrong symbols number fewer than half the minimum
 distance. Look-alikes and unreadable positions aren't wrong symbols. It's *near* a code if it's a
-slight misreading of it, or its wrong and unreadable positions together are fewer than that distance.
+slight misreading of it, or if its wrong and unreadable positions together are fewer than the
+minimum distance.
 
 | Answer | When |
 |-|-|
@@ -64,35 +65,45 @@ and is then corrected to it. So choose a distance of more than twice the slips t
 Two swapped characters are two slips.
 
 ## What's proved
+About storing codes:
 - Every two stored codes, live or retired, differ in at least the chosen number of positions.
 - A code is accepted exactly when it has the right length, has no mark, and is that far from all the
-  others. A refused code changes nothing. The refusal gives the true reason, and if that's a stored
-  code, it's the nearest one.
+  others. A refused code changes nothing. The refusal gives the true reason, and if it names a
+  stored code, that's the nearest one.
+- Two characters count as the same just when they're in one look-alike group, or in groups that are
+  linked by shared characters. So separate groups stay separate.
+- No call forgets a code or brings a retired one back, and inserting or retiring one code leaves the
+  others' values alone. `get` and `entries` return what's stored.
+
+About lookups:
 - A slight misreading with no unreadable position always gets its own entry, or `:retired` if its
-  code is retired. With unreadable positions, it gets that or a list of candidates that has its own
-  code. It never gets another code's entry.
-- If its wrong and unreadable positions together are fewer than half the minimum distance, a reading
-  always gets its own entry or `:retired`, and never a list.
-- A code that was never stored, but would be accepted, isn't taken for a stored one because some of
-  it is unreadable.
+  code is retired. So does a reading whose wrong and unreadable positions together are fewer than
+  half the minimum distance.
+- Any other slight misreading gets that, or a list of candidates that has its own code. It never
+  gets another code's entry.
 - A lookup settles on a code exactly when the reading is a slight misreading of it and no other, and
   its wrong and unreadable positions together are fewer than the minimum distance.
 - Any other reading of the right length gets a list of just the stored codes that it's near, each
-  once and with its own value. The fewest wrong symbols come first, and then the oldest code. If it's
-  near none, it's `:unknown`. The counts of wrong symbols in every answer are right.
-- No call forgets a code or brings a retired one back, and inserting or retiring one code leaves the
-  others' values alone. `get` and `entries` return what's stored.
-- Two characters count as the same just when they're in one look-alike group, or in groups that are
-  linked by shared characters. So separate groups stay separate.
-- A lookup only falls back on a scan of all the codes if more than half the minimum distance is
-  unreadable, and no other call does. How much work the index saves is only tested.
-- No call panics, though one can run out of memory. A program that imports the package proves this
-  again for its own type of value.
+  once and with its own value. The fewest wrong symbols come first, and then the oldest code. If
+  it's near none, it's `:unknown`. The counts of wrong symbols in every answer are right.
+- A code that was never stored, but would be accepted, isn't taken for a stored one however much of
+  it is unreadable, as long as the rest is read correctly.
 
-The proofs cover the index too, and are checked for maps of Int values.
+About how calls run:
+- No call panics, though one can run out of memory.
+- A search for close codes only gives up on the index in a lookup whose unreadable positions are
+  more than half the minimum distance.
 
-These are only tested, mostly against a plain model: the wording of a refusal, and edits made
-through `get`.
+The proofs cover the index too, and are checked for maps of Int values. A program that imports the
+package proves again that it can't panic with its own types, which takes some seconds at first.
+The proofs assume that Stet's own lists, maps and sorts work as they say.
+
+These are only tested:
+- That the index saves work. With random codes of four shapes, a map 32 times as large may take at
+  most 4 times the work to insert, get, retire or look up a code. Codes that are chosen to share
+  segments can still make a search slow.
+- That an edit made through `get` changes just that code's value.
+- The wording of messages.
 
 ## Speed
 The index splits each code into as many segments as the minimum distance. Two codes that are too

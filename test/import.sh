@@ -1,6 +1,6 @@
 #!/bin/sh
 # Adds the package to a new program, as a user would, and proves, builds and runs that. A program
-# checks the package's generic code again for its own types, so it can fail where the package passes.
+# checks the package's generic code again for its own types, so it can fail where this one passes.
 set -e
 package=$PWD
 work=$(mktemp -d)

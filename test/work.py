@@ -6,7 +6,7 @@ import json
 import subprocess
 import sys
 
-SMALL, LARGE = 300, 9600  # Neither is just below a power of two, where an insert rebuilds the index.
+SMALL, LARGE = 300, 9600  # Neither is just below a power of two, where an insert is slow.
 MAX_GROWTH = 4            # A scan's work would grow about 32 times.
 
 
