@@ -27,12 +27,35 @@ test "a search finds just the codes that a plain comparison does" (length: Lengt
 }
 
 // In a pattern, # stands for one of 32 symbols.
+fn random_code(edit rng: random.Rng, pattern: Str) -> List<Symbol> {
+  pattern.bytes.map(byte => if byte == '#' { u32(rng.below(32)) } else { u32(byte) })
+}
+
 test "prefixes and hyphens don't crowd a bucket" {
   (pattern, segment_count) = each(("##-##-##", 3), ("###-###-###", 4), ("INV-2027-######", 3))
   var rng = random.new(1), index = Index.new(pattern.size, segment_count)
-  for _ in 0..1000 {
-    index.add(pattern.bytes.map(byte => if byte == '#' { u32(rng.below(32)) } else { u32(byte) }))
+  for _ in 0..1000 { index.add(random_code(edit rng, pattern)) }
+  expect index.buckets.all((_, postings) => postings.size <= 12)
+}
+
+// Adds a random code for each pattern, and returns the mean size of the buckets that they join. An
+// insert's search has to go through those buckets.
+fn mean_bucket_size(edit rng: random.Rng, patterns: [Text], segment_count: Size) -> Int {
+  var index = Index.new(patterns[0].size, segment_count), total = 0
+  for pattern in patterns {
+    code = random_code(edit rng, pattern)
+    total += index.layout.split(code).sum(segment => index.bucket(segment.hash).size)
+    index.add(code)
   }
 
-  expect index.buckets.all((_, postings) => postings.size <= 12)
+  total / (patterns.size * segment_count)
+}
+
+fn batch(pattern: Text, count: Size) -> List<Text> { List.filled(count, pattern) }
+
+test "codes in a less common format don't crowd a bucket" {
+  var rng = random.new(1)
+  var patterns = batch("00000000########", 6400) + batch("########00000000", 1600)
+  rng.shuffle(edit patterns)
+  expect mean_bucket_size(edit rng, patterns, segment_count: 3) <= 5
 }
