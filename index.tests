@@ -59,3 +59,38 @@ test "codes in a less common format don't crowd a bucket" {
   rng.shuffle(edit patterns)
   expect mean_bucket_size(edit rng, patterns, segment_count: 3) <= 5
 }
+
+// Returns a pattern that has `varying` random symbols, in up to three runs, among fixed letters.
+fn draw_pattern(edit rng: random.Rng, length: Size, varying: Size) -> Text {
+  var parts = List.filled_by(length - varying, _ => "{Char(u8('A' + rng.below(26)))}")
+  (first, second) = (rng.below(varying + 1), rng.below(varying + 1))
+  for run in [min(first, second), (first - second).abs(), varying - max(first, second)] {
+    parts.insert(rng.below(parts.size + 1), "#".repeat(run))
+  }
+
+  parts.join("")
+}
+
+// Returns a pattern for each of several thousand codes, in two to four formats, one after another.
+// Each format has enough random symbols to give every segment three, so no bucket has to be
+// crowded.
+fn draw_batches(edit rng: random.Rng, segment_count: Size) -> List<Text> {
+  varying = 3 * segment_count + rng.below(segment_count)
+  length = varying + rng.below(4 * varying)
+  var patterns = batch(draw_pattern(edit rng, length, varying), 4096 + rng.below(1000))
+  later_formats = 1 + rng.below(3)
+  for _ in 0..later_formats {
+    pattern = draw_pattern(edit rng, length, varying)
+    patterns.append(batch(pattern, (500 + rng.below(2500)) / later_formats))
+  }
+
+  patterns
+}
+
+test "buckets stay small for any mix of formats" {
+  var rng = random.new(u64(each(0..40)))
+  segment_count = 2 + rng.below(5)
+  var patterns = draw_batches(edit rng, segment_count)
+  rng.shuffle(edit patterns)
+  expect mean_bucket_size(edit rng, patterns, segment_count) <= 2
+}
