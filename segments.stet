@@ -2,6 +2,8 @@
 //
 // A wrong symbol spoils only one segment. So if a reading has at most n wrong symbols, then of any
 // n + 1 readable segments, at least one has the same hash as the code's.
+import bitset { BitSet }
+import random
 import ./distance {
   Symbol, is_wrong_at, unreadable, unreadable_symbols, wrong_before, wrong_symbols,
 }
@@ -12,38 +14,51 @@ pub data Layout { count: Size, segment_at: List<Size> }
 
 pub data Segment { hash: u64, is_readable: Bool }
 
-// Shares out the positions so that every segment tells these codes apart about equally well. A
-// fixed layout could give one segment nothing but a common prefix or hyphens, and then an insert
-// would have to look at every code. The choice only affects speed.
+// Shares out the positions so that few of these codes have a segment in common. A fixed layout
+// could give one segment nothing but a common prefix or hyphens, and then an insert would have to
+// look at every code. The choice only affects speed.
+//
+// Each position goes to the segment where it tells the most pairs of codes apart. Judging positions
+// one at a time wouldn't do, since those that vary only in a rare format would seem of little use.
 pub fn Layout.balanced(length: Size, count: Size, codes: [List<Symbol>]) -> Layout {
   require count >= 1
   proved require every code in codes { code.size == length }
   claim result.count == count and result.segment_at.size == length
 
-  information = List.filled_by(length, at => information_at(codes, at))
-  var segment_at = List.filled(length, Size(0)), totals = List.filled(count, 0.0)
-  for at in List.filled_by(length, at => Size(at)).sorted_by(at => -information[at]) {
-    poorest = totals.find_min_by(total => total) else panic("a layout has at least one segment")
-    segment_at[at] = poorest
-    totals[poorest] += information[at]
+  differing = differing_pairs(length, codes)
+  variety = differing.map(pairs => pairs.count())
+  var shares = List.filled_by(count, _ => Share { size: 0, alike: BitSet().complement(codes.size) })
+  var segment_at = List.filled(length, Size(0))
+  for at in List.filled_by(length, at => Size(at)).sorted_by(at => -variety[at]) {
+    // Ties spread out the positions that don't vary, since they may do so in later codes.
+    best = shares.find_min_by(share => (-share.alike.count_shared(differing[at]), share.size))
+      else panic("a layout has at least one segment")
+    segment_at[at] = best
+    shares[best].size += 1
+    shares[best].alike.remove_all(differing[at])
   }
 
   Layout { count, segment_at }
 }
 
-// How well a position tells codes apart: the negative logarithm of the chance that two of them have
-// the same symbol there.
-fn information_at(codes: [List<Symbol>], at: Size) -> F64 {
-  proved require every code in codes { at < code.size }
+// How many positions a segment has so far, and the pairs of codes that they don't tell apart.
+type Share { size: Int, alike: BitSet }
 
-  if codes.is_empty() { return 0.0 }
+// Pairs each code with a random one, and returns for each position the pairs that differ there. A
+// pair's number is the id of its first code.
+fn differing_pairs(length: Size, codes: [List<Symbol>]) -> List<BitSet> {
+  proved require every code in codes { code.size == length }
+  claim result.size == length
 
-  var counts = Map<Symbol, Int>()
-  for code in codes { counts.increment(code[at]) }
+  var differing = List.filled(length, BitSet()), rng = random.new(1)
+  for id, code in codes {
+    other = codes[rng.below(codes.size)]
+    for at in 0..length {
+      if code[at] != other[at] { differing[at].add(id) }
+    }
+  }
 
-  var chance = 0.0
-  for _, count in counts { chance += (F64(count) / F64(codes.size)).powi(2) }
-  -chance.ln()
+  differing
 }
 
 pub fn Layout.split(self, symbols: [Symbol]) -> List<Segment> {
