@@ -94,3 +94,9 @@ test "buckets stay small for any mix of formats" {
   rng.shuffle(edit patterns)
   expect mean_bucket_size(edit rng, patterns, segment_count) <= 2
 }
+
+test "a change of format between two doublings doesn't crowd a bucket" {
+  var rng = random.new(1)
+  patterns = batch("WAREHOUSE-07-#########", 4096) + batch("##-##-##-##/PALLETS-07", 4000)
+  expect mean_bucket_size(edit rng, patterns, segment_count: 3) <= 16
+}
