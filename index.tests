@@ -40,15 +40,20 @@ test "prefixes and hyphens don't crowd a bucket" {
 
 // Adds a random code for each pattern, and returns the mean size of the buckets that they join. An
 // insert's search has to go through those buckets.
-fn mean_bucket_size(edit rng: random.Rng, patterns: [Text], segment_count: Size) -> Int {
-  var index = Index.new(patterns[0].size, segment_count), total = 0
+fn Index.fill(edit self, edit rng: random.Rng, patterns: [Text]) -> Int {
+  var total = 0
   for pattern in patterns {
     code = random_code(edit rng, pattern)
-    total += index.layout.split(code).sum(segment => index.bucket(segment.hash).size)
-    index.add(code)
+    total += @layout.split(code).sum(segment => @bucket(segment.hash).size)
+    @add(code)
   }
 
-  total / (patterns.size * segment_count)
+  total / (patterns.size * @layout.count)
+}
+
+fn mean_bucket_size(edit rng: random.Rng, patterns: [Text], segment_count: Size) -> Int {
+  var index = Index.new(patterns[0].size, segment_count)
+  index.fill(edit rng, patterns)
 }
 
 fn batch(pattern: Text, count: Size) -> List<Text> { List.filled(count, pattern) }
@@ -99,4 +104,26 @@ test "a change of format between two doublings doesn't crowd a bucket" {
   var rng = random.new(1)
   patterns = batch("WAREHOUSE-07-#########", 4096) + batch("##-##-##-##/PALLETS-07", 4000)
   expect mean_bucket_size(edit rng, patterns, segment_count: 3) <= 16
+}
+
+test "buckets stay small when any formats follow one another" {
+  var rng = random.new(u64(each(0..40)))
+  segment_count = 2 + rng.below(5)
+  patterns = draw_batches(edit rng, segment_count)
+  expect mean_bucket_size(edit rng, patterns, segment_count) <= 16
+}
+
+// The map never doubles here. If nothing else mended the layout, the mean would be over 100.
+test "the index recovers each time that a new format fixes all of a segment" {
+  var rng = random.new(u64(each(0..10)))
+  segment_count = 2 + rng.below(3)
+  length = 12 * segment_count + rng.below(10)
+  var index = Index.new(length, segment_count)
+  _ = index.fill(edit rng, batch("#".repeat(length), 4096))
+  for _ in 0..2 {
+    fixed = rng.below(segment_count)
+    pattern =
+      index.layout.segment_at.map(number => if number == fixed { "0" } else { "#" }).join("")
+    expect index.fill(edit rng, batch(pattern, 2000)) <= 60
+  }
 }

@@ -35,6 +35,15 @@ fn run(shape: Size, count: Size, call: Call?) {
   }
 }
 
+// Fills a map with `count` codes, whose format changes halfway.
+fn fill_in_two_formats(count: Size) {
+  var rng = random.new(1), map = CodeMap<Int>.new(length: 22, min_distance: 3)
+  while map.size < count {
+    pattern = if map.size < count / 2 { "WAREHOUSE-07-#########" } else { "##-##-##-##/PALLETS-07" }
+    map.insert(random_code(edit rng, pattern), map.size) catch _ {}
+  }
+}
+
 fn is_accepted(edit map: CodeMap<Int>, code: Str) -> Bool {
   map.insert(code, 0) catch _ { return false }
   true

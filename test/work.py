@@ -10,15 +10,19 @@ SMALL, LARGE = 300, 9600  # Neither is just below a power of two, where an inser
 MAX_GROWTH = 4            # A scan's work would grow about 32 times.
 
 
-def work(count, calls):
-    """Returns the work of bench/main.tests' `run`, by the shape's number and the call, if any."""
-    line = f"run(each(0..shapes.size), {count}, {calls})"
+def work_of(line):
+    """Returns the work of a call into bench/main.tests, by the choices of its `each`, if any."""
     command = ["stet", "eval", "bench/main.stet", "--cost", "--json", "--for", "5m", line]
     report = json.loads(subprocess.run(command, stdout=subprocess.PIPE, check=True).stdout)
     [result] = report["lines"]
     assert result["is_complete"] and result["cases"], result
     assert all(case["ending"] == "finished" for case in result["cases"]), result
     return {tuple(case["choices"]): case["work"] for case in result["cases"]}
+
+
+def work(count, calls):
+    """Returns the work of `run`, by the shape's number and the call, if any."""
+    return work_of(f"run(each(0..shapes.size), {count}, {calls})")
 
 
 def work_by_call(count):
@@ -37,3 +41,10 @@ for (shape, call), times in sorted(growth.items()):
 too_slow = [key for key, times in growth.items() if times > MAX_GROWTH]
 if too_slow:
     sys.exit(f"work grew more than {MAX_GROWTH} times for {too_slow}")
+
+# The format changes just as the map doubles, so the old segments have the longest time to do harm.
+before, after = work_of("fill_in_two_formats(each(512, 16384))").values()
+times = after / before / 32
+print(f"filling in two formats, per code: {times:.1f} times the work")
+if times > MAX_GROWTH:
+    sys.exit(f"work grew more than {MAX_GROWTH} times after a change of format")
