@@ -5,7 +5,13 @@ import ./segments { Layout, Segment, misses_are_wrong_symbols }
 import ./sketch { Sketch, never_overstates }
 
 // A code's id is its position in `codes`. Codes are never removed, so an id never changes.
-pub type Index { pub readonly codes: List<List<Symbol>>, layout: Layout, buckets: Buckets }
+pub type Index {
+  pub readonly codes: List<List<Symbol>>,
+  layout: Layout,
+  buckets: Buckets,
+  crowding: F64,        // The number of pairs of postings that share a bucket.
+  crowding_limit: F64,  // Past this, the layout no longer suits the codes.
+}
   claim every code in @codes { code.size == @layout.segment_at.size }
   claim postings_are_true(@buckets, @codes)
   claim every id, code in @codes { is_filed(@buckets, @layout, code, id) }
@@ -22,7 +28,13 @@ pub fn Index.new(length: Size, segment_count: Size) -> Index {
   claim result.codes.is_empty() and result.length() == length
   claim result.segment_count() == segment_count
 
-  Index { codes: [], layout: Layout.balanced(length, segment_count, []), buckets: Map() }
+  Index {
+    codes: [],
+    layout: Layout.balanced(length, segment_count, []),
+    buckets: Map(),
+    crowding: 0.0,
+    crowding_limit: 0.0,
+  }
 }
 
 pub fn Index.length(self) -> Size { @layout.segment_at.size }
@@ -33,10 +45,11 @@ pub fn Index.add(edit self, take code: List<Symbol>) {
   claim @segment_count() == (old self).segment_count()
 
   @codes.push(code)
-  file(edit @buckets, @layout, @codes, @codes.size - 1)
+  @crowding += file(edit @buckets, @layout, @codes, @codes.size - 1)
 
   // Doing this each time that the size doubles adds only a constant cost to the average insert.
-  if @codes.size.count_ones() == 1 { @rebalance() }
+  // Codes in a new format can't wait for that, since they may all share a segment.
+  if @codes.size.count_ones() == 1 or @crowding > @crowding_limit { @rebalance() }
 }
 
 fn Index.rebalance(edit self) {
@@ -45,24 +58,37 @@ fn Index.rebalance(edit self) {
 
   @layout = Layout.balanced(@length(), @layout.count, @codes)
   @buckets.clear()
+  @crowding = 0.0
   for id in 0..@codes.size {
     invariant every done in 0..id { is_filed(@buckets, @layout, @codes[done], done) }
 
-    file(edit @buckets, @layout, @codes, id)
+    @crowding += file(edit @buckets, @layout, @codes, id)
   }
+
+  // Twice as many codes of the same kind make 4 times the pairs, so they stay under this limit. If
+  // no layout helps, the limit soon outgrows the crowding. The second term keeps a few pairs from
+  // setting off a rebalance that costs far more than they do.
+  @crowding_limit = 6.0 * @crowding + 16.0 * F64(@codes.size) * F64(@layout.count)
 }
 
-fn file(edit buckets: Buckets, layout: Layout, codes: [List<Symbol>], id: Size) {
+// Posts a code in the bucket for each of its segments, and returns how many postings it joined.
+fn file(edit buckets: Buckets, layout: Layout, codes: [List<Symbol>], id: Size) -> F64 {
   require id < codes.size, codes[id].size == layout.segment_at.size
   proved require postings_are_true(buckets, codes)
   claim postings_are_true(buckets, codes) and is_filed(buckets, layout, codes[id], id)
   claim keeps_postings(old buckets, buckets)
 
   posting = Posting { id, sketch: Sketch.new(codes[id]) }
-  for segment in layout.split(codes[id]) { post(edit buckets, segment.hash, posting) }
+  var joined = 0.0
+  for segment in layout.split(codes[id]) {
+    joined += F64(post(edit buckets, segment.hash, posting))
+  }
+
+  joined
 }
 
-fn post(edit buckets: Buckets, hash: u64, posting: Posting) {
+// Returns how many postings the bucket already had.
+fn post(edit buckets: Buckets, hash: u64, posting: Posting) -> Size {
   claim every other: u64 {
     postings_at(buckets, other)
       == postings_at(old buckets, other) + if other == hash { [posting] } else { [] }
@@ -70,7 +96,9 @@ fn post(edit buckets: Buckets, hash: u64, posting: Posting) {
 
   claim is_posted(buckets, hash, posting.id) and keeps_postings(old buckets, buckets)
 
-  buckets.get_or_insert(hash, []).push(posting)
+  edit postings = buckets.get_or_insert(hash, [])
+  postings.push(posting)
+  postings.size - 1
 }
 
 // Returns the ids of the codes from which the reading has at most `max_wrong` wrong symbols, in
