@@ -127,3 +127,25 @@ test "the index recovers each time that a new format fixes all of a segment" {
     expect index.fill(edit rng, batch(pattern, 2000)) <= 60
   }
 }
+
+// Fills an index with codes of one pattern. Of the pairs of codes that share a bucket, returns the
+// percentage that their sketches can't rule out. A search has to fetch and compare those in full.
+fn percent_fetched(edit rng: random.Rng, pattern: Text, segment_count: Size) -> Int {
+  var index = Index.new(pattern.size, segment_count), pairs = 0, fetched = 0
+  _ = index.fill(edit rng, batch(pattern, 1000))
+  for _, postings in index.buckets {
+    for at, posting in postings {
+      pairs += at
+      fetched += postings[..at].count(
+        other => posting.sketch.least_wrong(other.sketch) < segment_count
+      )
+    }
+  }
+
+  100 * fetched / pairs
+}
+
+test "a long suffix doesn't blind the sketches" {
+  var rng = random.new(1)
+  expect percent_fetched(edit rng, "########/WAREHOUSE-07", segment_count: 3) <= 5
+}
