@@ -128,11 +128,11 @@ test "the index recovers each time that a new format fixes all of a segment" {
   }
 }
 
-// Fills an index with codes of one pattern. Of the pairs of codes that share a bucket, returns the
+// Adds a random code for each pattern. Of the pairs of codes that share a bucket, returns the
 // percentage that their sketches can't rule out. A search has to fetch and compare those in full.
-fn percent_fetched(edit rng: random.Rng, pattern: Text, segment_count: Size) -> Int {
-  var index = Index.new(pattern.size, segment_count), pairs = 0, fetched = 0
-  _ = index.fill(edit rng, batch(pattern, 1000))
+fn percent_fetched(edit rng: random.Rng, patterns: [Text], segment_count: Size) -> Int {
+  var index = Index.new(patterns[0].size, segment_count), pairs = 0, fetched = 0
+  _ = index.fill(edit rng, patterns)
   for _, postings in index.buckets {
     for at, posting in postings {
       pairs += at
@@ -147,5 +147,19 @@ fn percent_fetched(edit rng: random.Rng, pattern: Text, segment_count: Size) -> 
 
 test "a long suffix doesn't blind the sketches" {
   var rng = random.new(1)
-  expect percent_fetched(edit rng, "########/WAREHOUSE-07", segment_count: 3) <= 5
+  expect percent_fetched(edit rng, batch("########/WAREHOUSE-07", 1000), segment_count: 3) <= 5
+}
+
+test "sketches rule out most of a bucket, wherever the codes vary" {
+  var rng = random.new(u64(each(0..100)))
+  segment_count = 3 + rng.below(4)
+  varying = 2 * segment_count + rng.below(segment_count)
+  length = varying + rng.below(60)
+  var patterns = List<Text>()
+  for _ in 0..=rng.below(2) {
+    patterns.append(batch(draw_pattern(edit rng, length, varying), 1000))
+  }
+
+  rng.shuffle(edit patterns)
+  expect percent_fetched(edit rng, patterns, segment_count) <= 5
 }
