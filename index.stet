@@ -2,18 +2,20 @@
 // one of its segments.
 import ./distance { Symbol, count_wrong, unreadable_symbols, wrong_symbols }
 import ./segments { Layout, Segment, misses_are_wrong_symbols }
-import ./sketch { Sketch, never_overstates }
+import ./sketch { Sketch, lane_count, never_overstates }
 
 // A code's id is its position in `codes`. Codes are never removed, so an id never changes.
 pub type Index {
   pub readonly codes: List<List<Symbol>>,
   layout: Layout,
+  lanes: Layout,  // Says which positions go into each byte of a sketch.
   buckets: Buckets,
   crowding: F64,        // The number of pairs of postings that share a bucket.
   crowding_limit: F64,  // Past this, the layout no longer suits the codes.
 }
   claim every code in @codes { code.size == @layout.segment_at.size }
-  claim postings_are_true(@buckets, @codes)
+  claim @lanes.count == lane_count and @lanes.segment_at.size == @layout.segment_at.size
+  claim postings_are_true(@buckets, @lanes, @codes)
   claim every id, code in @codes { is_filed(@buckets, @layout, code, id) }
 
 // For each hash, the codes that have such a segment.
@@ -31,6 +33,7 @@ pub fn Index.new(length: Size, segment_count: Size) -> Index {
   Index {
     codes: [],
     layout: Layout.balanced(length, segment_count, []),
+    lanes: Layout.balanced(length, lane_count, []),
     buckets: Map(),
     crowding: 0.0,
     crowding_limit: 0.0,
@@ -45,7 +48,7 @@ pub fn Index.add(edit self, take code: List<Symbol>) {
   claim @segment_count() == (old self).segment_count()
 
   @codes.push(code)
-  @crowding += file(edit @buckets, @layout, @codes, @codes.size - 1)
+  @crowding += file(edit @buckets, @layout, @lanes, @codes, @codes.size - 1)
 
   // Doing this each time that the size doubles adds only a constant cost to the average insert.
   // Codes in a new format can't wait for that, since they may all share a segment.
@@ -56,13 +59,15 @@ fn Index.rebalance(edit self) {
   claim @codes == old @codes and @length() == (old self).length()
   claim @segment_count() == (old self).segment_count()
 
-  @layout = Layout.balanced(@length(), @layout.count, @codes)
+  length = @length()
+  @layout = Layout.balanced(length, @layout.count, @codes)
+  @lanes = Layout.balanced(length, lane_count, @codes)
   @buckets.clear()
   @crowding = 0.0
   for id in 0..@codes.size {
     invariant every done in 0..id { is_filed(@buckets, @layout, @codes[done], done) }
 
-    @crowding += file(edit @buckets, @layout, @codes, id)
+    @crowding += file(edit @buckets, @layout, @lanes, @codes, id)
   }
 
   // Twice as many codes of the same kind make 4 times the pairs, so they stay under this limit. If
@@ -72,13 +77,19 @@ fn Index.rebalance(edit self) {
 }
 
 // Posts a code in the bucket for each of its segments, and returns how many postings it joined.
-fn file(edit buckets: Buckets, layout: Layout, codes: [List<Symbol>], id: Size) -> F64 {
+fn file(
+  edit buckets: Buckets,
+  layout: Layout,
+  lanes: Layout,
+  codes: [List<Symbol>],
+  id: Size,
+) -> F64 {
   require id < codes.size, codes[id].size == layout.segment_at.size
-  proved require postings_are_true(buckets, codes)
-  claim postings_are_true(buckets, codes) and is_filed(buckets, layout, codes[id], id)
-  claim keeps_postings(old buckets, buckets)
+  proved require lanes.count == lane_count, lanes.segment_at.size == layout.segment_at.size
+  claim is_filed(buckets, layout, codes[id], id) and keeps_postings(old buckets, buckets)
+  claim if postings_are_true(old buckets, lanes, codes) { postings_are_true(buckets, lanes, codes) }
 
-  posting = Posting { id, sketch: Sketch.new(codes[id]) }
+  posting = Posting { id, sketch: Sketch.new(lanes, codes[id]) }
   var joined = 0.0
   for segment in layout.split(codes[id]) {
     joined += F64(post(edit buckets, segment.hash, posting))
@@ -115,6 +126,7 @@ pub fn Index.within(self, reading: [Symbol], max_wrong: Size) -> List<Size> {
   if readable.size <= max_wrong { return @scan(reading, max_wrong) }
 
   chosen = readable[..max_wrong + 1]
+  sketch = Sketch.new(@lanes, reading)
   var found = List<Size>()
   for step, number in chosen {
     invariant every id in found { @is_within(id, reading, max_wrong) }
@@ -126,7 +138,7 @@ pub fn Index.within(self, reading: [Symbol], max_wrong: Size) -> List<Size> {
       }
     }
 
-    found.append(@search_bucket(segments[number].hash, reading, max_wrong))
+    found.append(@search_bucket(segments[number].hash, reading, sketch, max_wrong))
   }
 
   // To miss them all would take more than `max_wrong` wrong symbols.
@@ -141,17 +153,24 @@ pub fn Index.within(self, reading: [Symbol], max_wrong: Size) -> List<Size> {
   found
 }
 
-fn Index.search_bucket(self, hash: u64, reading: [Symbol], max_wrong: Size) -> List<Size> {
+fn Index.search_bucket(
+  self,
+  hash: u64,
+  reading: [Symbol],
+  sketch: Sketch,
+  max_wrong: Size,
+) -> List<Size> {
   require reading.size == @length()
   claim every id in result { @is_within(id, reading, max_wrong) }
-  claim every id in 0..@codes.size {
-    if is_posted(@buckets, hash, id) and @is_within(id, reading, max_wrong) { result.has(id) }
+  claim if sketch.summarizes(@lanes, reading) {
+    every id in 0..@codes.size {
+      if is_posted(@buckets, hash, id) and @is_within(id, reading, max_wrong) { result.has(id) }
+    }
   }
 
-  sketch = Sketch.new(reading)
   var found = List<Size>()
   for posting in @bucket(hash) {
-    proof never_overstates(sketch, reading, posting.sketch, @codes[posting.id])
+    proof never_overstates(@lanes, sketch, reading, posting.sketch, @codes[posting.id])
     if sketch.least_wrong(posting.sketch) > max_wrong { continue }
     if count_wrong(reading, @codes[posting.id]) <= max_wrong { found.push(posting.id) }
   }
@@ -230,11 +249,12 @@ spec fn is_filed(buckets: Buckets, layout: Layout, code: [Symbol], id: Int) -> B
   every number in 0..layout.count { is_posted(buckets, layout.segment(code, number).hash, id) }
 }
 
-// Each posting has the id of a stored code, and that code's sketch.
-spec fn postings_are_true(buckets: Buckets, codes: [List<Symbol>]) -> Bool {
+// Each posting has the id of a stored code, and that code's sketch. Keep this and `summarizes` out
+// of any `proved require`, or an importer can't prove that it doesn't panic (test/import.sh).
+spec fn postings_are_true(buckets: Buckets, lanes: Layout, codes: [List<Symbol>]) -> Bool {
   every hash: u64 {
     every posting in postings_at(buckets, hash) {
-      posting.id < codes.size and posting.sketch.summarizes(codes[posting.id])
+      posting.id < codes.size and posting.sketch.summarizes(lanes, codes[posting.id])
     }
   }
 }

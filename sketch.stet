@@ -1,71 +1,72 @@
 // A short summary of a code, which rules out most far-off codes in a few vector instructions.
-import ./distance { Symbol, unreadable, wrong_before, wrong_symbols }
+import ./distance { Symbol, wrong_symbols }
+import ./segments { Layout, Segment, misses_are_wrong_symbols }
 
-const lanes = 16
+pub const lane_count = 16
 
-// A byte for each of the last 16 positions, since it's the first ones that codes tend to share.
-// It's 0 if the position is unreadable, or the code is too short to have it.
-pub type Sketch { bytes: [u8; lanes] }
+// A byte for each segment of a layout that has 16, which we call lanes. Every position is in one,
+// so it doesn't matter where codes vary. The byte is 0 if the lane has an unreadable position.
+pub type Sketch { bytes: [u8; lane_count] }
 
-pub fn Sketch.new(symbols: [Symbol]) -> Sketch {
-  claim result.summarizes(symbols)
+pub fn Sketch.new(lanes: Layout, symbols: [Symbol]) -> Sketch {
+  require lanes.count == lane_count, symbols.size == lanes.segment_at.size
+  claim result.summarizes(lanes, symbols)
 
-  var bytes = [u8(0); lanes]
-  for lane in 0..lanes { bytes[lane] = byte_at(symbols, symbols.size - lanes + lane) }
+  var bytes = [u8(0); lane_count]
+  for lane, segment in lanes.split(symbols) { bytes[lane] = byte_of(segment) }
   Sketch { bytes }
 }
 
-fn byte_at(symbols: [Symbol], at: Int) -> u8 {
-  require at < symbols.size
-
-  if at < 0 or symbols[at] == unreadable { 0 } else { u8(symbols[at] % 255 + 1) }
+fn byte_of(segment: Segment) -> u8 {
+  if segment.is_readable { u8(segment.hash % 255 + 1) } else { 0 }
 }
 
 // The reading that this sketch was made from has at least this many wrong symbols for the code.
 pub fn Sketch.least_wrong(self, code: Sketch) -> u8 {
-  claim result == @differences(code, lanes)
+  claim result == @differences(code, lane_count).size
 
   var wrong: u8 = 0
-  for lane in 0..lanes {
-    wrong += u8((@bytes[lane] != 0) & (@bytes[lane] != code.bytes[lane]))
+  for lane in 0..lane_count {
+    (seen, stored) = (@bytes[lane], code.bytes[lane])
+    wrong += u8((seen != 0) & (stored != 0) & (seen != stored))
   }
 
   wrong
 }
 
-pub spec fn Sketch.summarizes(self, symbols: [Symbol]) -> Bool {
-  every lane in 0..lanes {
-    at = symbols.size - lanes + lane
-    @bytes[lane] == if at < 0 or symbols[at] == unreadable { 0 } else { symbols[at] % 255 + 1 }
-  }
+pub spec fn Sketch.summarizes(self, lanes: Layout, symbols: [Symbol]) -> Bool {
+  every lane in 0..lane_count { @bytes[lane] == byte_of(lanes.segment(symbols, lane)) }
 }
 
-// What `least_wrong` finds in the lanes before `end`.
-spec fn Sketch.differences(self, code: Sketch, end: Int) -> Int {
-  require end <= lanes
-  claim 0 <= result <= max(end, 0)
+// The lanes before `end` in which both sketches are readable, and differ.
+spec fn Sketch.differences(self, code: Sketch, end: Int) -> [Size] {
+  require end <= lane_count
+  claim result.size <= max(end, 0) and result.all_distinct(lane => lane)
+  claim every lane in result { lane < end and @differs_in(code, lane) }
 
-  if end <= 0 { return 0 }
-  @differences(code, end - 1) + Int(@bytes[end - 1] != 0 and @bytes[end - 1] != code.bytes[end - 1])
+  if end <= 0 { return [] }
+  @differences(code, end - 1) + if @differs_in(code, end - 1) { [Size(end - 1)] } else { [] }
 }
 
-pub proof fn never_overstates(seen: Sketch, reading: [Symbol], stored: Sketch, code: [Symbol]) {
-  require seen.summarizes(reading), stored.summarizes(code), reading.size == code.size
-  claim seen.least_wrong(stored) <= wrong_symbols(reading, code)
+spec fn Sketch.differs_in(self, code: Sketch, lane: Int) -> Bool {
+  require 0 <= lane < lane_count
 
-  lanes_never_overstate(seen, reading, stored, code, lanes)
+  @bytes[lane] != 0 and code.bytes[lane] != 0 and @bytes[lane] != code.bytes[lane]
 }
 
-proof fn lanes_never_overstate(
+pub proof fn never_overstates(
+  lanes: Layout,
   seen: Sketch,
   reading: [Symbol],
   stored: Sketch,
   code: [Symbol],
-  end: Int,
 ) {
-  require seen.summarizes(reading), stored.summarizes(code), reading.size == code.size
-  require 0 <= end <= lanes
-  claim seen.differences(stored, end) <= wrong_before(reading, code, reading.size - lanes + end)
+  require stored.summarizes(lanes, code), reading.size == code.size
+  claim if seen.summarizes(lanes, reading) {
+    seen.least_wrong(stored) <= wrong_symbols(reading, code)
+  }
 
-  if end > 0 { lanes_never_overstate(seen, reading, stored, code, end - 1) }
+  if seen.summarizes(lanes, reading) {
+    misses_are_wrong_symbols(lanes, reading, code, seen.differences(stored, lane_count))
+  }
 }
