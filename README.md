@@ -73,7 +73,8 @@ About storing codes:
 - Two characters count as the same just when they're in one look-alike group, or in groups that are
   linked by shared characters. So separate groups stay separate.
 - No call forgets a code or brings a retired one back, and inserting or retiring one code leaves the
-  others' values alone. `get` and `entries` return what's stored.
+  others' values alone. `get` and `entries` return what's stored, and an edit made through `get`
+  changes just that code's value.
 
 About lookups:
 - A slight misreading with no unreadable position always gets its own entry, or `:retired` if its
@@ -102,7 +103,6 @@ These are only tested:
 - That the index saves work. With random codes of four shapes, a map 32 times as large may take at
   most 4 times the work to insert, get, retire or look up a code. Codes that are chosen to share
   segments can still make a search slow.
-- That an edit made through `get` changes just that code's value.
 - The wording of messages.
 
 ## Speed

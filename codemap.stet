@@ -440,6 +440,18 @@ pub spec fn CodeMap.adds_to(self, before: CodeMap<T>, code: Str, value: T?) -> B
     and identical(@values, before.values + [value])
 }
 
+// This map is the earlier one, except that if the code is live, it has this value.
+pub spec fn CodeMap.replaces_value(self, before: CodeMap<T>, code: Str, value: T) -> Bool {
+  identical(@scheme, before.scheme)
+    and @spellings == before.spellings
+    and every id, earlier in before.values {
+      identical(
+        @values[id],
+        if @spells(code, id) and earlier is not none { some(value) } else { earlier },
+      )
+    }
+}
+
 // This map has all the codes that the earlier one had, and those that were retired still are.
 pub spec fn CodeMap.remembers(self, before: CodeMap<T>) -> Bool {
   identical(@scheme, before.scheme)
