@@ -12,6 +12,14 @@
 - **Which codes are "the remaining candidates"?** Those from which the reading has fewer than half
   the minimum distance in wrong symbols, and those from which it has fewer than the minimum distance
   in wrong and unreadable positions together.
+- **Should a reading with both a slip and a smudge be corrected?** It is, if it singles out a code.
+  But it may be a label that was never stored. At distance 3, with AAAAAA stored, CCCAAA read as
+  ?CAAAA is corrected to AAAAAA. The alternative is a list of one candidate whenever twice the wrong
+  symbols plus the unreadable ones reach the minimum distance. That's safer, but more readings
+  would need someone to confirm them.
+- **Is a letter with a combining accent one symbol?** We take it as two, in look-alike groups as
+  well. So if "eé" and "aá" are written with combining accents, the groups share a character, and
+  e counts as a. The alternatives are to normalize all text, or to refuse such a group.
 
 ## Rules that must always hold
 1. Every two stored codes, live or retired, differ in at least the chosen number of positions.
@@ -23,12 +31,14 @@
    list of candidates that has its own.
 5. A retired code stays retired and keeps its distance, and such a reading of it never gets a live
    entry.
-6. Adding or retiring one code leaves every other code's value as it was.
+6. Adding, editing or retiring one code leaves every other code's value as it was.
 7. Unreadable positions alone never turn a code that would be accepted, but isn't stored, into a
    stored one.
 8. No call panics.
 9. A search for close codes uses the index, unless the reading's unreadable positions are more than
    half the minimum distance.
+10. Fixed text in codes, a mix of formats or a change of format doesn't make a search go through
+    most of the map, as long as each format has enough positions that vary.
 
 ## Other rules that a user would notice
 - A symbol is one Unicode code point, and any but the mark may be in a code. Nothing is trimmed or

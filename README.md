@@ -42,8 +42,8 @@ demo/main.stet is a longer example. Build it with `stet build demo/main.stet -o 
 | `insert_retired(code)` | Stores a code that's already retired. |
 | `size` | The number of live codes. |
 
-To save a map, save all of its `entries()`, including the retired ones. To load it, pass each to
-`insert` or `insert_retired`.
+To save a map, save all of its `entries()`, including the retired ones. To load it, make a map with
+the same settings, and pass each entry to `insert` or `insert_retired`.
 
 ## What a lookup returns
 A reading is a *slight misreading* of a code if its wrong symbols number fewer than half the minimum
@@ -62,7 +62,8 @@ minimum distance.
 
 A reading with more wrong symbols than that can look just like a slight misreading of another code,
 and is then corrected to it. So choose a distance of more than twice the slips that you expect.
-Two swapped characters are two slips.
+Two swapped characters are two slips. A label that was never stored can be corrected to a stored
+one with fewer slips, if it also has unreadable positions.
 
 ## What's proved
 About storing codes:
@@ -93,7 +94,7 @@ About lookups:
 About how calls run:
 - No call panics, though one can run out of memory.
 - A search for close codes only gives up on the index in a lookup whose unreadable positions are
-  more than half the minimum distance.
+  more than half the minimum distance. That doesn't limit how many codes a search compares.
 
 The proofs cover the index too, and are checked for maps of Int values. A program that imports the
 package proves again that it can't panic with its own types, which takes some seconds at first.
@@ -101,17 +102,23 @@ The proofs assume that Stet's own lists, maps and sorts work as they say.
 
 These are only tested:
 - That the index saves work. With random codes of four shapes, a map 32 times as large may take at
-  most 4 times the work to insert, get, retire or look up a code. Codes that are chosen to share
-  segments can still make a search slow.
+  most 4 times the work to insert, get, retire or look up a code. Other tests check that a search
+  has few codes to compare when they have fixed text anywhere, or come in up to four formats, mixed
+  or in turn. Codes that are chosen to share segments can still make a search slow.
 - The wording of messages.
 
 ## Speed
 The index splits each code into as many segments as the minimum distance. Two codes that are too
-close have to share a segment, so only codes that do are compared. Each time that the map doubles,
-one insert takes longer to choose the segments again, so that prefixes and hyphens do no harm.
+close have to share a segment, so only codes that do are compared. The segments are chosen to suit
+the stored codes, so that prefixes, suffixes, hyphens and a mix of formats do little harm. They're
+chosen again each time that the map doubles, or when new codes begin to share them far more often.
+That one insert takes longer.
 
-With a million random codes of 8 to 12 varying characters, at distances of 3 to 5, filling the map
-took 2 to 7 s and at most 400 MB, and a lookup took 1 to 5 µs. If unreadable positions touch about
-half the segments or more, the lookup compares every code, which took about 10 ms. The index helps
-less as the distance nears the length, since segments get short. To time your machine, build
-bench/main.stet in the same way as the demo, and give it a number of codes.
+With a million random codes of 8 to 12 varying characters out of 32, at distances of 3 to 5, filling
+the map took 5 to 14 s and at most 400 MB, and a lookup took 1 to 12 µs. If unreadable positions
+touch about half the segments or more, the lookup compares every code, which took 10 to 17 ms. To
+time your machine, build bench/main.stet in the same way as the demo, and give it a number of codes.
+
+The index helps less when a segment has few possible values, as with a small alphabet or a distance
+that's large for the length. Filling a large map then takes quadratic time. Trying 500,000 random
+codes of 12 digits at distance 5 took 14 s, and 20,000 of 64 bits at distance 16 took 8 s.
