@@ -1,32 +1,21 @@
 # Notes
 
 ## Open questions about the spec
-- **Is an unreadable position a wrong symbol?** We take it that it isn't. A reading with few enough
-  wrong symbols never gets another code's entry, however many positions are unreadable. The price
-  is that it may get a list of candidates, with its own code among them, where a decoder that counts
-  two unreadable positions as one wrong symbol would pick an entry, and sometimes the wrong one.
-  If it is a wrong symbol, rule 3 still holds.
-- **How far does "never corrected into a live one" go?** As far as correction does: to readings with
-  fewer than half the minimum distance in wrong symbols. A worse reading of a retired code can be
-  the very same text as a slight misreading of a live one, which the spec says has to be corrected.
-- **Which codes are "the remaining candidates"?** Those from which the reading has fewer than half
-  the minimum distance in wrong symbols, and those from which it has fewer than the minimum distance
-  in wrong and unreadable positions together.
-- **Should a reading with both a slip and a smudge be corrected?** It is, if it singles out a code.
-  But it may be a label that was never stored. At distance 3, with AAAAAA stored, CCCAAA read as
-  ?CAAAA is corrected to AAAAAA. The alternative is a list of one candidate whenever twice the wrong
-  symbols plus the unreadable ones reach the minimum distance. That's safer, but more readings
-  would need someone to confirm them.
-- **Is a letter with a combining accent one symbol?** We take it as two, in look-alike groups as
-  well. So if "eé" and "aá" are written with combining accents, the groups share a character, and
-  e counts as a. The alternatives are to normalize all text, or to refuse such a group.
+There are none.
 
 ## Rules that must always hold
+A *typing slip* is exactly one of these, judged apart from look-alikes: two neighbors swapped, one
+character dropped, or any one character added anywhere. Only a typed map allows for them. A code
+*explains* a reading that has the right length and fewer than half the minimum distance in wrong
+symbols, or, in a typed map, one that's one typing slip from it.
+
 1. Every two stored codes, live or retired, differ in at least the chosen number of positions.
-   Look-alike symbols don't count as a difference.
-2. A well-formed code that's far enough from all the others is accepted, and a refused code changes
-   nothing.
-3. A reading with fewer than half that many wrong symbols always finds its own entry.
+   Look-alike symbols don't count as a difference. No two of them explain the same reading, unless
+   it has an unreadable position.
+2. A well-formed code that can be stored without breaking rule 1 is accepted, and a refused code
+   changes nothing.
+3. A reading with fewer than half that many wrong symbols always finds its own entry. In a typed
+   map, so does a reading with one typing slip.
 4. Unreadable positions never turn such a reading into someone else's entry. At worst, it gets a
    list of candidates that has its own.
 5. A retired code stays retired and keeps its distance, and such a reading of it never gets a live
@@ -35,18 +24,39 @@
 7. Unreadable positions alone never turn a code that would be accepted, but isn't stored, into a
    stored one.
 8. No call panics.
-9. A search for close codes uses the index, unless the reading's unreadable positions are more than
-   half the minimum distance.
+9. A search for close codes or typing slips uses the index, unless the reading's unreadable
+   positions are more than half the minimum distance.
 10. Fixed text in codes, a mix of formats or a change of format doesn't make a search go through
     most of the map, as long as each format has enough positions that vary.
 
 ## Other rules that a user would notice
+- An unreadable position isn't a wrong symbol. So a smudged reading may get a list of candidates,
+  with its own code among them, where another decoder would pick an entry.
+- A retired code is protected as far as correction reaches, which is to the readings that it
+  explains. A worse reading of it can be corrected to a live code.
+- "The remaining candidates" are the codes that explain the reading, and those from which it has
+  fewer than the minimum distance in wrong and unreadable positions together.
+- A wrong symbol together with an unreadable position is still corrected when it singles out a code.
+  At distance 3, with AAAAAA stored, the unstored CCCAAA read as ?CAAAA is corrected to AAAAAA.
 - A symbol is one Unicode code point, and any but the mark may be in a code. Nothing is trimmed or
-  normalized, a hyphen takes a position like any other symbol, and case matters unless the two cases
-  are declared as look-alikes.
+  normalized, so a combining accent is a symbol of its own. A hyphen takes a position like any other
+  symbol, and case matters unless the two cases are declared as look-alikes.
 - Look-alike groups that share a character become one group.
 - A code is always reported as it was spelled when it was stored.
 - Inserting a code again is refused, at a distance of 0. It doesn't replace the value.
 - If several codes are equally near, the oldest is the one that a refusal names, and comes first
   among candidates.
-- A dropped or added character isn't corrected. The reading just has the wrong length.
+- Unless the map is typed, a dropped or added character isn't corrected. The reading just has the
+  wrong length.
+
+In a typed map:
+- The minimum distance is at least 3. If a smaller one is asked for, that's the reason that's given,
+  whatever else is wrong with the settings.
+- A code that would explain the same reading as a stored one has a refusal of its own, which names
+  the oldest such code and says whether it's retired. The other refusals come first, and a swap
+  still counts as two positions in them.
+- Slips don't combine with each other or with wrong symbols.
+- An unreadable mark may hide any one character, even an added one. With a mark, a typing slip alone
+  never settles the answer, and nothing does if a second code explains the reading.
+- A code that's one typing slip from the reading is reported and ranked as having one wrong symbol,
+  unless it fits at the right length with none.
