@@ -103,21 +103,28 @@ fn Neighbor.name(self) -> Text {
 //
 // Each text in `look_alikes` lists characters that count as the same symbol, as in ["0Oo", "1Il"].
 // In a reading, the character `unreadable` marks a position that couldn't be read.
+//
+// A `typed` map also allows for one typing slip: two neighbors swapped, a character dropped or one
+// added. It needs a minimum distance of at least 3.
 pub fn CodeMap.new(
   length: Size,
   min_distance: Size,
   look_alikes: [Str] = [],
   unreadable: Char = '?',
+  typed: Bool = false,
 ) -> CodeMap<T> fails SchemeError {
-  claim succeeds == (1 <= min_distance <= length and is_undeclared(look_alikes, unreadable))
+  claim succeeds
+    == (1 <= min_distance <= length
+      and (min_distance >= 3 or not typed)
+      and is_undeclared(look_alikes, unreadable))
   claim if succeeds {
-    result.scheme.has_settings(length, min_distance, look_alikes, unreadable)
+    result.scheme.has_settings(length, min_distance, look_alikes, unreadable, typed)
   }
 
   claim if succeeds { result.spellings.is_empty() }
 
   CodeMap {
-    scheme: Scheme.new(length, min_distance, look_alikes, unreadable),
+    scheme: Scheme.new(length, min_distance, look_alikes, unreadable, typed),
     index: Index.new(length, min_distance),
     spellings: [],
     values: [],

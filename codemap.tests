@@ -200,12 +200,23 @@ test "a code that starts out retired has to keep its distance too" {
   expect map.entries().size == 2
 }
 
-fn settings_problem(min_distance: Size, look_alikes: [Str]) -> Text? {
-  _ = CodeMap<Int>.new(4, min_distance, look_alikes) catch problem { return "{problem}" }
+fn settings_problem(min_distance: Size, look_alikes: [Str], typed: Bool = false) -> Text? {
+  _ = CodeMap<Int>.new(4, min_distance, look_alikes, typed: typed) catch problem {
+    return "{problem}"
+  }
+
   none
 }
 
 test "bad settings say what's wrong" {
   expect settings_problem(5, []) == "the minimum distance has to be from 1 to the length of a code"
   expect settings_problem(3, ["7?"]) == "the mark for an unreadable position can't be a look-alike"
+}
+
+test "a typed map needs a distance of at least 3" {
+  expect CodeMap<Int>.new(8, each(0, 1, 2), typed: true) fails :distance_too_small_for_typing
+  expect CodeMap<Int>.new(8, each(3, 8), typed: true) succeeds
+  expect CodeMap<Int>.new(2, 3, typed: true) fails :distance_out_of_range
+  expect settings_problem(2, [], typed: true)
+    == "a typed map needs a minimum distance of at least 3, since a swap changes 2 positions"
 }

@@ -5,32 +5,44 @@ import ./look_alikes { LookAlikes, characters_of, is_undeclared }
 pub type Scheme {
   pub readonly length: Size,
   pub readonly min_distance: Size,
+  pub readonly is_typed: Bool,  // Whether the map allows for typing slips.
   look_alikes: LookAlikes,
   unreadable_mark: Char,
-} where 1 <= min_distance <= length
+} where 1 <= min_distance <= length and (min_distance >= 3 or not is_typed)
 
 // Why a map couldn't be made.
-pub type SchemeError = distance_out_of_range | mark_is_look_alike
+pub type SchemeError = distance_out_of_range | mark_is_look_alike | distance_too_small_for_typing
 
 pub SchemeError is Shown {
   fn text(self) -> Text {
     match self {
       :distance_out_of_range => "the minimum distance has to be from 1 to the length of a code"
       :mark_is_look_alike => "the mark for an unreadable position can't be a look-alike"
+      :distance_too_small_for_typing =>
+        "a typed map needs a minimum distance of at least 3, since a swap changes 2 positions"
     }
   }
 }
 
-pub fn Scheme.new(length: Size, min_distance: Size, groups: [Str], unreadable_mark: Char) -> Scheme
-    fails SchemeError {
-  claim succeeds == (1 <= min_distance <= length and is_undeclared(groups, unreadable_mark))
+pub fn Scheme.new(
+  length: Size,
+  min_distance: Size,
+  groups: [Str],
+  unreadable_mark: Char,
+  is_typed: Bool,
+) -> Scheme fails SchemeError {
+  claim succeeds
+    == (1 <= min_distance <= length
+      and (min_distance >= 3 or not is_typed)
+      and is_undeclared(groups, unreadable_mark))
   claim if succeeds {
-    result.has_settings(length, min_distance, groups, unreadable_mark)
+    result.has_settings(length, min_distance, groups, unreadable_mark, is_typed)
   }
 
+  if is_typed and min_distance < 3 { fail :distance_too_small_for_typing }
   if not (1 <= min_distance <= length) { fail :distance_out_of_range }
   if groups.any(group => group.char_list().has(unreadable_mark)) { fail :mark_is_look_alike }
-  Scheme { length, min_distance, look_alikes: LookAlikes.new(groups), unreadable_mark }
+  Scheme { length, min_distance, is_typed, look_alikes: LookAlikes.new(groups), unreadable_mark }
 }
 
 // Returns a symbol for each character of the text. Look-alikes get the same one.
@@ -82,9 +94,11 @@ pub spec fn Scheme.has_settings(
   min_distance: Int,
   groups: [Str],
   mark: Char,
+  is_typed: Bool,
 ) -> Bool {
   @length == length
     and @min_distance == min_distance
     and @look_alikes.follows(groups)
     and @unreadable_mark == mark
+    and @is_typed == is_typed
 }
