@@ -1,0 +1,72 @@
+// Typing slips: two neighbors swapped, one character dropped, or one character added.
+import ./distance { Symbol, unreadable }
+
+// Exchanges the symbols at `at` and `at + 1`.
+pub fn swapped(symbols: [Symbol], at: Size) -> List<Symbol> {
+  require at + 1 < symbols.size
+
+  var changed = copy symbols
+  changed.swap(at, at + 1)
+  changed
+}
+
+pub fn shortened(symbols: [Symbol], at: Size) -> List<Symbol> {
+  require at < symbols.size
+
+  var changed = copy symbols
+  changed.remove(at)
+  changed
+}
+
+// Returns what a code of this length has to fit, if the reading came from it by a slip at `at`. The
+// reading's length says which kind of slip that was. Returns none if there can't be one.
+pub fn undo_slip(reading: [Symbol], length: Size, at: Size) -> List<Symbol>? {
+  if reading.size == length and at + 1 < length { return swapped(reading, at) }
+  if reading.size == length + 1 and at <= length { return shortened(reading, at) }
+  if reading.size + 1 != length or at >= length { return none }
+
+  var widened = copy reading
+  widened.insert(at, unreadable)
+  widened
+}
+
+// The claims about slips are written in terms of these definitions.
+
+// The reading is one typing slip from the code, if its unreadable positions hide the right symbols.
+// A swap of two equal symbols counts, though it changes nothing.
+pub spec fn is_slip(reading: [Symbol], code: [Symbol]) -> Bool {
+  any at in 0..=code.size { is_slip_at(reading, code, at) }
+}
+
+pub spec fn is_slip_at(reading: [Symbol], code: [Symbol], at: Int) -> Bool {
+  is_swap_at(reading, code, at)
+    or is_drop_at(reading, code, at)
+    or is_addition_at(reading, code, at)
+}
+
+// The code's symbols at `at` and `at + 1` were typed in the wrong order.
+spec fn is_swap_at(reading: [Symbol], code: [Symbol], at: Int) -> Bool {
+  reading.size == code.size
+    and 0 <= at < code.size - 1
+    and fits(reading[at], code[at + 1])
+    and fits(reading[at + 1], code[at])
+    and every other in 0..code.size { at <= other <= at + 1 or fits(reading[other], code[other]) }
+}
+
+// The code's symbol at `at` was left out.
+spec fn is_drop_at(reading: [Symbol], code: [Symbol], at: Int) -> Bool {
+  reading.size == code.size - 1
+    and 0 <= at < code.size
+    and (every before in 0..at { fits(reading[before], code[before]) })
+    and every after in at..reading.size { fits(reading[after], code[after + 1]) }
+}
+
+// The reading's symbol at `at` is one too many.
+spec fn is_addition_at(reading: [Symbol], code: [Symbol], at: Int) -> Bool {
+  reading.size == code.size + 1
+    and 0 <= at < reading.size
+    and (every before in 0..at { fits(reading[before], code[before]) })
+    and every after in at..code.size { fits(reading[after + 1], code[after]) }
+}
+
+spec fn fits(seen: Symbol, actual: Symbol) -> Bool { seen == unreadable or seen == actual }
