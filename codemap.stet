@@ -14,6 +14,8 @@ import ./distance {
 import ./index { Index, is_increasing }
 import ./look_alikes { characters_of, is_undeclared }
 import ./scheme { Scheme }
+import ./slip_search { oldest_confusable }
+import ./slips { are_confusable }
 
 pub type SchemeError = scheme.SchemeError
 
@@ -35,6 +37,9 @@ pub type CodeMap<T: Owned> {
   // Every two stored codes, live or retired, differ in at least the chosen number of positions.
   claim are_apart(@index.codes, @scheme.min_distance)
 
+  // In a typed map, no two of them explain the same reading, unless it has an unreadable position.
+  claim if @scheme.is_typed { are_unconfusable(@index.codes, @scheme.min_distance) }
+
   // No code is ever forgotten or brought back. `get` lends only a live code's value.
   claim every pub method except [get] { @remembers(old self) }
 
@@ -42,13 +47,16 @@ pub type CodeMap<T: Owned> {
   claim every pub method except [get, lookup] { Index.scan never called }
 
 // Why a code can't be stored.
-pub type Refusal = wrong_length(WrongLength) | unreadable | too_close(Neighbor)
+pub type Refusal = wrong_length(WrongLength) | unreadable | too_close(Neighbor) | confusable(Rival)
 
 // Both lengths are in characters.
 pub data WrongLength { expected: Size, found: Size }
 
 // The stored code that's nearest to a refused one. Its distance is 0 if they're the same code.
 pub data Neighbor { code: Text, distance: Size, is_retired: Bool }
+
+// In a typed map, the oldest stored code that a typing slip could confuse with a refused one.
+pub data Rival { code: Text, is_retired: Bool }
 
 // What a reading turned out to be. It borrows from the map.
 pub type Lookup<T: Owned> =
@@ -85,17 +93,20 @@ pub Refusal is Shown {
     match self {
       :wrong_length(lengths) => "{lengths}"
       :unreadable => "the code has a position that's marked as unreadable"
-      :too_close(neighbor) if neighbor.distance == 0 => "the code is the same as {neighbor.name()}"
       :too_close(neighbor) => {
+        name = code_name(neighbor.code, neighbor.is_retired)
+        if neighbor.distance == 0 { return "the code is the same as {name}" }
         positions = neighbor.distance.with_noun("position", "positions")
-        "the code differs from {neighbor.name()} in only {positions}"
+        "the code differs from {name} in only {positions}"
       }
+      :confusable(rival) =>
+        "a typing slip could confuse the code with {code_name(rival.code, rival.is_retired)}"
     }
   }
 }
 
-fn Neighbor.name(self) -> Text {
-  if @is_retired { "the retired code {@code}" } else { @code }
+fn code_name(code: Str, is_retired: Bool) -> Text {
+  if is_retired { "the retired code {code}" } else { code }
 }
 
 // Makes an empty map for codes of `length` characters, any two of which have to differ in at least
@@ -176,12 +187,17 @@ pub fn CodeMap.refusal(self, code: Str) -> Refusal? {
   if count_unreadable(symbols) > 0 { return :unreadable }
 
   too_close = @index.within(symbols, @scheme.min_distance - 1)
-  nearest = try too_close.min_by(id => @wrong(symbols, id))
-  :too_close(Neighbor {
-    code: @spellings[nearest],
-    distance: @wrong(symbols, nearest),
-    is_retired: @values[nearest] is none,
-  })
+  if too_close.min_by(id => @wrong(symbols, id)) is some(nearest) {
+    return :too_close(Neighbor {
+      code: @spellings[nearest],
+      distance: @wrong(symbols, nearest),
+      is_retired: @values[nearest] is none,
+    })
+  }
+
+  if not @scheme.is_typed { return none }
+  rival = try oldest_confusable(@index, symbols, @scheme.min_distance)
+  :confusable(Rival { code: @spellings[rival], is_retired: @values[rival] is none })
 }
 
 // Returns a live code's value, which you can change in place. It corrects nothing.
@@ -381,6 +397,14 @@ spec fn are_apart(codes: [List<Symbol>], min_distance: Int) -> Bool {
   }
 }
 
+spec fn are_unconfusable(codes: [List<Symbol>], min_distance: Int) -> Bool {
+  every later in 0..codes.size {
+    every earlier in 0..later {
+      not are_confusable(codes[later], codes[earlier], min_distance)
+    }
+  }
+}
+
 // How many of a reading's symbols contradict a stored code.
 pub spec fn CodeMap.wrong_for(self, reading: Str, id: Int) -> Int {
   require 0 <= id < @spellings.size
@@ -410,6 +434,18 @@ pub spec fn CodeMap.spells(self, text: Str, id: Int) -> Bool {
 }
 
 pub spec fn CodeMap.has_room_for(self, code: Str) -> Bool {
+  @keeps_distance(code) and every id in 0..@spellings.size { not @is_confusable(code, id) }
+}
+
+// The map is typed, and both codes would explain some reading with no unreadable position.
+pub spec fn CodeMap.is_confusable(self, code: Str, id: Int) -> Bool {
+  0 <= id < @spellings.size
+    and @scheme.is_typed
+    and are_confusable(@scheme.symbols_of(code), @index.codes[id], @scheme.min_distance)
+}
+
+// The code is well formed, and at least the minimum distance from every stored one.
+pub spec fn CodeMap.keeps_distance(self, code: Str) -> Bool {
   @scheme.symbols_of(code).size == @scheme.length
     and is_readable(@scheme.symbols_of(code))
     and every id in 0..@spellings.size { @wrong_for(code, id) >= @scheme.min_distance }
@@ -429,6 +465,12 @@ pub spec fn CodeMap.is_reason(self, refusal: Refusal, code: Str) -> Bool {
           and neighbor.distance == @wrong_for(code, id)
           and neighbor.is_retired == (@values[id] is none)
       }
+    :confusable(rival) => @keeps_distance(code) and any id in 0..@spellings.size {
+      @is_confusable(code, id)
+        and (every older in 0..id { not @is_confusable(code, older) })
+        and rival.code == @spellings[id]
+        and rival.is_retired == (@values[id] is none)
+    }
   }
 }
 

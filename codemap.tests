@@ -40,7 +40,9 @@ test "length is counted in characters" {
   expect map.insert("e字", 2) fails :too_close(Neighbor { code: "é字", distance: 1, .. })
 }
 
-fn refusal_text(map: CodeMap<Text>, code: Str) -> Text? { map.refusal(code).map(why => "{why}") }
+fn refusal_text<T: Owned>(map: CodeMap<T>, code: Str) -> Text? {
+  map.refusal(code).map(why => "{why}")
+}
 
 test "a refusal says what's wrong" {
   expect refusal_text(parts(), "A") == "the code has 1 symbol, not 6"
@@ -219,4 +221,45 @@ test "a typed map needs a distance of at least 3" {
   expect CodeMap<Int>.new(2, 3, typed: true) fails :distance_out_of_range
   expect settings_problem(2, [], typed: true)
     == "a typed map needs a minimum distance of at least 3, since a swap changes 2 positions"
+}
+
+fn typed_map(codes: [Str], min_distance: Size = 3) -> CodeMap<Int> {
+  var map = CodeMap<Int>.new(codes[0].size, min_distance, typed: true)
+  for number, code in codes { map.insert(code, number + 1) }
+  map
+}
+
+test "a typed map refuses a code that shares a reading with a stored one" {
+  var map = typed_map(["123456"])
+  code = each("213450", "214356", "234567")
+  expect map.refusal(code) is :confusable(Rival { code: "123456", is_retired: false })
+  expect map.insert(code, 2) fails :confusable(Rival { code: "123456", is_retired: false })
+  expect map.insert_retired(code) fails :confusable(Rival { code: "123456", is_retired: false })
+  expect map.entries().size == 1
+  expect map.insert("987654", 2) succeeds
+}
+
+test "a code that's too close is refused for that, even if an older one is confusable with it" {
+  map = typed_map(["123456", "234599"])
+  expect map.refusal("123499") is :too_close(Neighbor { code: "123456", distance: 2, .. })
+  expect map.refusal("213456") is :too_close(Neighbor { code: "123456", distance: 2, .. })
+  expect map.refusal("234569") is :too_close(Neighbor { code: "234599", distance: 1, .. })
+}
+
+test "a refusal names the oldest of the confusable codes" {
+  codes = each(["123456", "345678"], ["345678", "123456"])
+  expect typed_map(codes).refusal("234567") is :confusable(rival) and rival.code == codes[0]
+}
+
+test "a refusal says which code is confusable, and whether it's retired" {
+  var map = typed_map(["123456"])
+  expect refusal_text(map, "234567") == "a typing slip could confuse the code with 123456"
+  _ = map.retire("123456")
+  expect map.refusal("234567") is :confusable(Rival { code: "123456", is_retired: true })
+  expect refusal_text(map, "234567")
+    == "a typing slip could confuse the code with the retired code 123456"
+}
+
+test "a shared drop is refused at any distance" {
+  expect typed_map(["12345678"], min_distance: 5).refusal("23456789") is :confusable(_)
 }

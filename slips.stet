@@ -1,5 +1,5 @@
 // Typing slips: two neighbors swapped, one character dropped, or one character added.
-import ./distance { Symbol, unreadable }
+import ./distance { Symbol, count_wrong, is_readable, unreadable, wrong_symbols }
 
 // Exchanges the symbols at `at` and `at + 1`.
 pub fn swapped(symbols: [Symbol], at: Size) -> List<Symbol> {
@@ -30,7 +30,37 @@ pub fn undo_slip(reading: [Symbol], length: Size, at: Size) -> List<Symbol>? {
   widened
 }
 
+// Counts the wrong symbols as a typed map reports them, where any one slip counts as one.
+pub fn count_typed_wrong(reading: [Symbol], code: [Symbol]) -> Size {
+  if reading.size != code.size { return 1 }
+  wrong = count_wrong(reading, code)
+  if wrong != 2 { return wrong }
+
+  // A swap that accounts for two wrong symbols has to start at the first of them.
+  for at in 0..code.size - 1 {
+    if reading[at] != unreadable and reading[at] != code[at] {
+      return if count_wrong(swapped(reading, at), code) == 0 { 1 } else { 2 }
+    }
+  }
+
+  2
+}
+
 // The claims about slips are written in terms of these definitions.
+
+// In a typed map, some reading with no unreadable position would be explained by both codes.
+pub spec fn are_confusable(a: [Symbol], b: [Symbol], min_distance: Int) -> Bool {
+  any reading: List<Symbol> {
+    is_readable(reading)
+      and explains(a, reading, min_distance)
+      and explains(b, reading, min_distance)
+  }
+}
+
+pub spec fn explains(code: [Symbol], reading: [Symbol], min_distance: Int) -> Bool {
+  (reading.size == code.size and 2 * wrong_symbols(reading, code) < min_distance)
+    or is_slip(reading, code)
+}
 
 // The reading is one typing slip from the code, if its unreadable positions hide the right symbols.
 // A swap of two equal symbols counts, though it changes nothing.

@@ -80,6 +80,7 @@ fn refusal_text(refusal: Refusal) -> Text {
     :wrong_length(_) => "wrong length"
     :unreadable => "unreadable"
     :too_close(other) => "{other.distance} from {other.code}, retired: {other.is_retired}"
+    :confusable(other) => "confusable with {other.code}, retired: {other.is_retired}"
   }
 }
 

@@ -1,0 +1,61 @@
+// Fills small typed maps until no more codes fit, and tries every possible code and reading.
+import codemap { CodeMap }
+import random
+
+const length = 5
+
+fn all_texts(characters: Str, size: Size) -> List<Text> {
+  var texts: List<Text> = [""]
+  for _ in 0..size {
+    texts = texts.flat_map(start => characters.char_list().map(last => "{start}{last}"))
+  }
+
+  texts
+}
+
+fn wrong_symbols(reading: Str, code: Str) -> Int {
+  var wrong = 0
+  for at, byte in reading.bytes { wrong += Int(byte != '?' and byte != code[at]) }
+  wrong
+}
+
+// Every text that one typing slip can make of the code.
+fn slips_of(code: Str) -> List<Text> {
+  var slips = List<Text>()
+  for at in 0..length - 1 {
+    slips.push("{code[..at]}{Char(code[at + 1])}{Char(code[at])}{code[at + 2..]}")
+  }
+
+  for at in 0..length { slips.push("{code[..at]}{code[at + 1..]}") }
+  for at in 0..=length {
+    for added in "ABC".chars { slips.push("{code[..at]}{added}{code[at..]}") }
+  }
+
+  slips.filter(slip => slip != code)
+}
+
+// Each seed gives the codes in a different order, and so fills the map differently.
+fn shuffled_codes(seed: Int) -> List<Text> {
+  var codes = all_texts("ABC", length), rng = random.new(u64(seed))
+  rng.shuffle(edit codes)
+  codes
+}
+
+test "a code is refused just when it's too close to a stored one, or shares a reading with one" {
+  min_distance = each(3..=length)
+  codes = shuffled_codes(each(0..10))
+  var map = CodeMap<Int>.new(length, min_distance, typed: true)
+  var stored = List<(Text, Set<Text>)>()
+  for code in codes {
+    explained = slips_of(code) + codes.filter(text => 2 * wrong_symbols(text, code) < min_distance)
+    if stored.any(((other, _)) => wrong_symbols(code, other) < min_distance) {
+      expect map.insert(code, 0) fails :too_close(_)
+    } else if stored.first_where(((_, its)) => explained.any(text => its.has(text)))
+        is some(first) {
+      expect map.refusal(code) is :confusable(rival) and rival.code == first.0
+    } else {
+      map.insert(code, 0)
+      stored.push((code, Set.of(explained)))
+    }
+  }
+}
