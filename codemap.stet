@@ -14,8 +14,8 @@ import ./distance {
 import ./index { Index, is_increasing }
 import ./look_alikes { characters_of, is_undeclared }
 import ./scheme { Scheme }
-import ./slip_search { oldest_confusable }
-import ./slips { are_confusable }
+import ./slip_search { find_slips, oldest_confusable }
+import ./slips { are_confusable, count_typed_wrong, is_slip }
 
 pub type SchemeError = scheme.SchemeError
 
@@ -74,6 +74,7 @@ pub type Lookup<T: Owned> =
   | wrong_length(WrongLength)
 
 // `code` is spelled as it was stored, and `wrong` counts the reading's symbols that contradict it.
+// In a typed map, a typing slip counts as one.
 pub data Match<T: Owned> { code: Str, value: read T, wrong: Size }
 
 // Like a Match, but the code may be retired, and then its value is none.
@@ -232,10 +233,10 @@ pub fn CodeMap.entries(self) -> List<Entry<T>> {
 pub fn CodeMap.lookup(self, reading: Str) -> Lookup<T> {
   from self
 
-  // A slight misreading never gets another code's entry. It gets its own, or if it also has
-  // unreadable positions, perhaps a list that has its own.
+  // A slight misreading, or a typing slip in a typed map, never gets another code's entry. It gets
+  // its own, or if it also has unreadable positions, perhaps a list that has its own.
   claim every id in 0..@spellings.size {
-    if @is_slight_misreading(reading, id) {
+    if @is_explained(reading, id) {
       @answers_with(result, id)
         or (not is_readable(@scheme.symbols_of(reading)) and @offers(result, id))
     }
@@ -244,7 +245,7 @@ pub fn CodeMap.lookup(self, reading: Str) -> Lookup<T> {
   // No worse reading is taken for a code, and only a flawless one is called exact.
   claim every id in 0..@spellings.size {
     if @answers_with(result, id) {
-      @is_slight_misreading(reading, id)
+      @is_explained(reading, id)
         and (result is :retired(_) or (result is :exact(_)) == @spells(reading, id))
     }
   }
@@ -259,38 +260,45 @@ pub fn CodeMap.lookup(self, reading: Str) -> Lookup<T> {
 
   claim if result is :exact(entry) | :corrected(entry) {
     every id in 0..@spellings.size {
-      if @answers_with(result, id) { entry.wrong == @wrong_for(reading, id) }
+      if @answers_with(result, id) { entry.wrong == @damage(@scheme.symbols_of(reading), id) }
     }
   }
 
-  // Otherwise it lists the codes that the reading is near, if there are any.
-  claim if result is :unknown {
-    every id in 0..@spellings.size { not @is_near(reading, id) }
+  // Otherwise it lists the remaining candidates, if there are any.
+  claim if result is :unknown | :wrong_length(_) {
+    every id in 0..@spellings.size { not @is_candidate(reading, id) }
   }
 
   claim if result is :candidates(codes) {
     not codes.is_empty()
-      and (every id in 0..@spellings.size { @offers(result, id) == @is_near(reading, id) })
+      and (every id in 0..@spellings.size { @offers(result, id) == @is_candidate(reading, id) })
       and @are_ranked(codes, @scheme.symbols_of(reading))
   }
 
-  // A reading is turned away for its length just when that's wrong.
+  // A reading is turned away for its length just when that's wrong, and no typing slip explains it.
   claim match result {
     :wrong_length(lengths) => @is_wrong_length(reading, lengths)
     else => @has_right_length(reading)
+      or any id in 0..@spellings.size { @is_typing_slip(reading, id) }
   }
 
   // It uses the index, unless more than half the minimum distance is unreadable.
   claim before Index.scan { 2 * @unread_in(reading) > @scheme.min_distance }
 
   symbols = @scheme.symbols(reading)
+  unread = count_unreadable(symbols)
+  slipped = @slipped(symbols)
+
+  // Without unreadable positions, no second code can explain the reading.
+  if unread == 0 and slipped is [id] { return @answer(symbols, id) }
+
   if symbols.size != @scheme.length {
+    if not slipped.is_empty() { return @shortlist(symbols, slipped) }
     return :wrong_length(WrongLength { expected: @scheme.length, found: symbols.size })
   }
 
   // Unreadable positions don't lower the number of wrong symbols that we allow for. If they did, a
   // smudged reading with one slip could be corrected into another code that fits what's left.
-  unread = count_unreadable(symbols)
   likely = @index.within(symbols, @scheme.correctable())
 
   // Without unreadable positions, two likely codes would be too close to each other.
@@ -308,7 +316,9 @@ pub fn CodeMap.lookup(self, reading: Str) -> Lookup<T> {
   }
 
   // With more damage, it could as well be a code that fits beside this one but isn't in the map.
-  if likely is [id] and @wrong(symbols, id) + unread < @scheme.min_distance {
+  if likely is [id]
+      and @wrong(symbols, id) + unread < @scheme.min_distance
+      and slipped.all(other => other == id) {
     return @answer(symbols, id)
   }
 
@@ -318,41 +328,65 @@ pub fn CodeMap.lookup(self, reading: Str) -> Lookup<T> {
   // Both kinds of nearness limit the wrong symbols, so the larger limit takes in both.
   prove every id in 0..@spellings.size { near.has(id) == @is_near(reading, id) }
 
-  if near.is_empty() { :unknown } else { @shortlist(symbols, near) }
+  remaining = union(near, slipped)
+  if remaining.is_empty() { :unknown } else { @shortlist(symbols, remaining) }
+}
+
+// In a typed map, returns the ids of the codes that the reading is one typing slip from.
+fn CodeMap.slipped(self, reading: [Symbol]) -> List<Size> {
+  if @scheme.is_typed { find_slips(@index, reading) } else { [] }
+}
+
+fn union(take ids: List<Size>, more: [Size]) -> List<Size> {
+  claim if is_increasing(old ids) { is_increasing(result) }
+  claim every id: Size { result.has(id) == ((old ids).has(id) or more.has(id)) }
+
+  if more.is_empty() { return ids }
+  ids.extend(more)
+  ids.sort()
+  ids.dedup()
+  ids
 }
 
 // The answer for a reading that can only be this code.
 fn CodeMap.answer(self, reading: [Symbol], id: Size) -> Lookup<T> {
   from self
-  require id < @spellings.size, reading.size == @scheme.length
+  require id < @spellings.size
   claim result is :exact(_) | :corrected(_) | :retired(_)
   claim every other in 0..@spellings.size { @answers_with(result, other) == (other == id) }
   claim result is :retired(_) or (result is :exact(_)) == (reading == @index.codes[id])
-  claim if result is :exact(entry) | :corrected(entry) {
-    entry.wrong == wrong_symbols(reading, @index.codes[id])
-  }
+  claim if result is :exact(entry) | :corrected(entry) { entry.wrong == @damage(reading, id) }
 
   value = @values[id] else return :retired(@spellings[id])
-  found = Match { code: @spellings[id], value, wrong: @wrong(reading, id) }
+  found = Match { code: @spellings[id], value, wrong: @reported_wrong(reading, id) }
   if reading == @index.codes[id] { :exact(found) } else { :corrected(found) }
 }
 
 fn CodeMap.shortlist(self, reading: [Symbol], ids: [Size]) -> Lookup<T> {
   from self
-  proved require reading.size == @scheme.length, every id in ids { id < @spellings.size }
+  proved require every id in ids { id < @spellings.size }
   proved require is_increasing(ids)
   claim every id in 0..@spellings.size { @offers(result, id) == ids.has(id) }
   claim result is :candidates(codes) and codes.size == ids.size and @are_ranked(codes, reading)
 
-  ranked = ids.sorted_by(id => @wrong(reading, id))
+  ranked = ids.sorted_by(id => @reported_wrong(reading, id))
   :candidates(ranked.map(id => @candidate(reading, id)))
 }
 
 fn CodeMap.candidate(self, reading: [Symbol], id: Size) -> Candidate<T> {
   from self
-  require id < @spellings.size, reading.size == @scheme.length
+  require id < @spellings.size
 
-  Candidate { code: @spellings[id], value: @values[id], wrong: @wrong(reading, id) }
+  Candidate { code: @spellings[id], value: @values[id], wrong: @reported_wrong(reading, id) }
+}
+
+// A reading of the wrong length only ever gets codes that it's one typing slip from.
+fn CodeMap.reported_wrong(self, reading: [Symbol], id: Size) -> Size {
+  require id < @spellings.size
+  claim result == @damage(reading, id)
+
+  if reading.size != @scheme.length { return 1 }
+  if @scheme.is_typed { count_typed_wrong(reading, @index.codes[id]) } else { @wrong(reading, id) }
 }
 
 // An importing program can't use the map's claims to show that the index in `get` is in range. This
@@ -525,15 +559,44 @@ pub spec fn CodeMap.is_within_reach(self, reading: Str, id: Int) -> Bool {
     and @wrong_for(reading, id) + @unread_in(reading) < @scheme.min_distance
 }
 
-// The code is one of "the remaining candidates" for the reading.
+// The map is typed, and the reading is one typing slip from this code.
+pub spec fn CodeMap.is_typing_slip(self, reading: Str, id: Int) -> Bool {
+  0 <= id < @spellings.size
+    and @scheme.is_typed
+    and is_slip(@scheme.symbols_of(reading), @index.codes[id])
+}
+
+// This code explains the reading.
+pub spec fn CodeMap.is_explained(self, reading: Str, id: Int) -> Bool {
+  @is_slight_misreading(reading, id) or @is_typing_slip(reading, id)
+}
+
 pub spec fn CodeMap.is_near(self, reading: Str, id: Int) -> Bool {
   @is_slight_misreading(reading, id) or @is_within_reach(reading, id)
 }
 
-// The reading is a slight misreading of this code and no other, and is within reach of it.
+// The code is one of "the remaining candidates" for the reading.
+pub spec fn CodeMap.is_candidate(self, reading: Str, id: Int) -> Bool {
+  @is_near(reading, id) or @is_typing_slip(reading, id)
+}
+
+// This code explains the reading, and no other does. If the reading has unreadable positions, it's
+// also a slight misreading of this code, and within reach of it.
 pub spec fn CodeMap.singles_out(self, reading: Str, id: Int) -> Bool {
-  @is_within_reach(reading, id)
-    and every other in 0..@spellings.size { @is_slight_misreading(reading, other) == (other == id) }
+  (@unread_in(reading) == 0
+      or (@is_slight_misreading(reading, id) and @is_within_reach(reading, id)))
+    and @is_explained(reading, id)
+    and every other in 0..@spellings.size { other == id or not @is_explained(reading, other) }
+}
+
+// The number of wrong symbols that an answer gives for this code. A typing slip counts as one,
+// unless the reading fits as it is. Only a slip can have the wrong length.
+pub spec fn CodeMap.damage(self, reading: [Symbol], id: Int) -> Int {
+  require 0 <= id < @spellings.size
+
+  if reading.size != @scheme.length { return 1 }
+  wrong = wrong_symbols(reading, @index.codes[id])
+  if @scheme.is_typed and wrong > 0 and is_slip(reading, @index.codes[id]) { 1 } else { wrong }
 }
 
 // The answer is this code with its own value, or says that it's retired if it is.
@@ -573,7 +636,7 @@ spec fn CodeMap.describes(self, candidate: Candidate<T>, reading: [Symbol], id: 
   0 <= id < @spellings.size
     and candidate.code == @spellings[id]
     and identical(candidate.value, @values[id])
-    and candidate.wrong == wrong_symbols(reading, @index.codes[id])
+    and candidate.wrong == @damage(reading, id)
 }
 
 spec fn CodeMap.ranks_before(self, a: Candidate<T>, b: Candidate<T>) -> Bool {

@@ -263,3 +263,75 @@ test "a refusal says which code is confusable, and whether it's retired" {
 test "a shared drop is refused at any distance" {
   expect typed_map(["12345678"], min_distance: 5).refusal("23456789") is :confusable(_)
 }
+
+fn look_up_typed(reading: Str) -> Text { described(typed_map(["123456"]).lookup(reading)) }
+
+test look_up_typed {
+  "123456"   => "exact 123456=1 [0]"
+  "213456"   => "corrected 123456=1 [1]"
+  "123465"   => "corrected 123456=1 [1]"
+  "12456"    => "corrected 123456=1 [1]"
+  "23456"    => "corrected 123456=1 [1]"
+  "1233456"  => "corrected 123456=1 [1]"
+  "1234569"  => "corrected 123456=1 [1]"
+  "123956"   => "corrected 123456=1 [1]"
+  "1234"     => "the code has 4 symbols, not 6"
+  "12956"    => "the code has 5 symbols, not 6"
+  "1?956"    => "the code has 5 symbols, not 6"
+  "12345678" => "the code has 8 symbols, not 6"
+  ""         => "the code has 0 symbols, not 6"
+  "213465"   => "unknown"
+  "213459"   => "unknown"
+  "321456"   => "123456=1 [2]"
+  "21345?"   => "123456=1 [1]"
+  "1?456"    => "123456=1 [1]"
+  "123?456"  => "123456=1 [1]"
+  "???????"  => "123456=1 [1]"
+  "12?456"   => "corrected 123456=1 [0]"
+  "2?3456"   => "corrected 123456=1 [1]"
+}
+
+test "get and retire correct no typing slip" {
+  var map = typed_map(["123456"])
+  slip = each("213456", "12456", "1233456")
+  expect map.get(slip) is none and map.retire(slip) is none and map.size == 1
+}
+
+test "a retired code's typing slip is reported as retired" {
+  var map = typed_map(["123456"])
+  _ = map.retire("123456")
+  expect described(map.lookup(each("213456", "12345", "1123456"))) == "retired 123456"
+}
+
+test "a smudged reading isn't corrected to one code if it may be another's typing slip" {
+  expect described(typed_map(["123456", "213499"]).lookup("2134?6"))
+    == "123456=1 [1] or 213499=2 [1]"
+  expect described(typed_map(["213499", "123456"]).lookup("2134?6"))
+    == "213499=1 [1] or 123456=2 [1]"
+}
+
+test "typing slips are judged apart from look-alikes" {
+  var map = CodeMap<Int>.new(length: 7, min_distance: 3, look_alikes: ["0O", "1Il"], typed: true)
+  map.insert("K70-M1X", 1)
+  expect described(map.lookup(each("K7OMlX", "7KO-MIX"))) == "corrected K70-M1X=1 [1]"
+  expect described(map.lookup(each("K7O-MlX", "K70-M1X"))) == "exact K70-M1X=1 [0]"
+}
+
+test "a swap counts as one wrong symbol, even where two could be corrected" {
+  map = typed_map(["12345678"], min_distance: 5)
+  expect described(map.lookup(each("21345678", "2134567?"))) == "corrected 12345678=1 [1]"
+  expect described(map.lookup("12345600")) == "corrected 12345678=1 [2]"
+}
+
+test "a map that isn't typed knows nothing of typing slips" {
+  var map = CodeMap<Int>.new(length: 6, min_distance: 3)
+  map.insert("123456", 1)
+  map.insert("213450", 2)
+  expect described(map.lookup("213456")) == "corrected 213450=2 [1]"
+  expect described(map.lookup("12456")) == "the code has 5 symbols, not 6"
+
+  var other = CodeMap<Int>.new(length: 6, min_distance: 3)
+  other.insert("123456", 1)
+  other.insert("213499", 2)
+  expect described(other.lookup("2134?6")) == "corrected 213499=2 [1]"
+}

@@ -41,5 +41,5 @@ pub proof fn smudged_stranger_gets_no_entry(map: CodeMap<Int>, reading: Str, str
 pub proof fn unknown_means_near_no_code(map: CodeMap<Int>, reading: Str) {
   claim (map.lookup(reading) is :unknown)
     == (map.has_right_length(reading)
-      and every id in 0..map.spellings.size { not map.is_near(reading, id) })
+      and every id in 0..map.spellings.size { not map.is_candidate(reading, id) })
 }

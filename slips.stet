@@ -30,9 +30,16 @@ pub fn undo_slip(reading: [Symbol], length: Size, at: Size) -> List<Symbol>? {
   widened
 }
 
-// Counts the wrong symbols as a typed map reports them, where any one slip counts as one.
+// Counts the wrong symbols as a typed map reports them, where a lone swap counts as one.
 pub fn count_typed_wrong(reading: [Symbol], code: [Symbol]) -> Size {
-  if reading.size != code.size { return 1 }
+  require reading.size == code.size
+  claim result
+    == if wrong_symbols(reading, code) > 0 and is_slip(reading, code) {
+      1
+    } else {
+      wrong_symbols(reading, code)
+    }
+
   wrong = count_wrong(reading, code)
   if wrong != 2 { return wrong }
 

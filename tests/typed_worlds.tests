@@ -59,3 +59,51 @@ test "a code is refused just when it's too close to a stored one, or shares a re
     }
   }
 }
+
+// Every third code is retired. A live code's value is the code itself.
+fn full_map(min_distance: Size, seed: Int) -> CodeMap<Text> {
+  var map = CodeMap<Text>.new(length, min_distance, typed: true), stored = 0
+  for code in shuffled_codes(seed) {
+    map.insert(code, code) catch _ { continue }
+    stored += 1
+    if stored % 3 == 0 { _ = map.retire(code) }
+  }
+
+  map
+}
+
+// The text with each choice of its positions marked as unreadable, including none.
+fn smudges_of(text: Str) -> List<Text> {
+  var readings: List<Text> = [""]
+  for character in text.chars {
+    readings = readings.flat_map(start => ["{start}{character}", "{start}?"])
+  }
+
+  readings
+}
+
+test "no typing slip or slight misreading gets another code's entry, or misses its own" {
+  min_distance = each(3..=length)
+  map = full_map(min_distance, seed: each(0..5))
+  codes = all_texts("ABC", length)
+  for own in map.entries() {
+    slight = codes.filter(text => 2 * wrong_symbols(text, own.code) < min_distance)
+    for reading in (slips_of(own.code) + slight).flat_map(text => smudges_of(text)) {
+      expect match map.lookup(reading) {
+        :exact(entry) | :corrected(entry) => entry.value == own.code and own.value is not none
+        :retired(code) => code == own.code and own.value is none
+        :candidates(list) => reading.has('?') and list.count(other => other.code == own.code) == 1
+        :unknown | :wrong_length(_) => false
+      }
+    }
+  }
+}
+
+test "a smudged label that was never stored gets no entry, if its code would be accepted" {
+  var map = CodeMap<Text>.new(length, each(3..=length), typed: true)
+  map.insert(each("AAAAA", "ABCAB", "AABBC"), "the only code")
+  for stranger in all_texts("ABC", length) {
+    if map.refusal(stranger) is not none { continue }
+    for reading in smudges_of(stranger) { expect map.lookup(reading) is :candidates(_) | :unknown }
+  }
+}
