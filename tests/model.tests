@@ -7,7 +7,7 @@ const characters = ["A", "B", "C", "0", "O", "o", "Ł"]
 const look_alikes: List<Str> = ["0O", "oO"]
 
 data Stored { code: Text, value: Int? }
-data Model { length: Size, min_distance: Size, stored: List<Stored> = [] }
+data Model { length: Size, min_distance: Size, is_typed: Bool, stored: List<Stored> = [] }
 
 fn plain(text: Str) -> List<Char> { text.replace("O", "0").replace("o", "0").char_list() }
 
@@ -21,6 +21,47 @@ fn wrong_symbols(reading: Str, code: Str) -> Int {
   wrong
 }
 
+// Every text that one typing slip can make of the code, with each look-alike written as 0.
+fn slips_of(code: Str) -> List<Text> {
+  parts = plain(code).map(character => "{character}")
+  var slips = List<Text>()
+  for at in 0..=parts.size {
+    (before, after) = (parts[..at].join(""), parts[at..])
+    for added in ["A", "B", "C", "0", "Ł"] { slips.push("{before}{added}{after.join("")}") }
+    if after.size >= 1 { slips.push("{before}{after[1..].join("")}") }
+    if after.size >= 2 and after[0] != after[1] {
+      slips.push("{before}{after[1]}{after[0]}{after[2..].join("")}")
+    }
+  }
+
+  slips
+}
+
+fn fits(reading: Str, text: Str) -> Bool {
+  reading.char_count() == text.char_count() and wrong_symbols(reading, text) == 0
+}
+
+fn Model.is_slip(self, reading: Str, code: Str) -> Bool {
+  @is_typed and slips_of(code).any(slip => fits(reading, slip))
+}
+
+fn Model.is_slight(self, reading: Str, code: Str) -> Bool {
+  reading.char_count() == @length and 2 * wrong_symbols(reading, code) < @min_distance
+}
+
+fn Model.is_within_reach(self, reading: Str, code: Str) -> Bool {
+  reading.char_count() == @length
+    and wrong_symbols(reading, code) + reading.count("?") < @min_distance
+}
+
+// The codes are the minimum distance apart, so no reading is a slight misreading of both.
+fn Model.share_a_reading(self, a: Str, b: Str) -> Bool {
+  (slips_of_a, slips_of_b) = (slips_of(a), slips_of(b))
+  Set.of(slips_of_a).has_any(Set.of(slips_of_b))
+    or slips_of_a.any(slip => @is_slight(slip, b))
+    or slips_of_b.any(slip => @is_slight(slip, a))
+}
+
 fn Model.refusal(self, code: Str) -> Text? {
   if code.char_count() != @length { return "wrong length" }
   if code.has('?') { return "unreadable" }
@@ -30,7 +71,9 @@ fn Model.refusal(self, code: Str) -> Text? {
     }
   }
 
-  none
+  if not @is_typed { return none }
+  other = try @stored.first_where(each => @share_a_reading(code, each.code))
+  "confusable with {other.code}, retired: {other.value is none}"
 }
 
 fn Model.position(self, code: Str) -> Int? {
@@ -38,26 +81,41 @@ fn Model.position(self, code: Str) -> Int? {
 }
 
 fn Model.lookup(self, reading: Str) -> Text {
-  if reading.char_count() != @length { return "wrong length" }
-  unread = reading.count("?")
-  likely = @stored.filter(other => 2 * wrong_symbols(reading, other.code) < @min_distance)
-  if likely is [only] and wrong_symbols(reading, only.code) + unread < @min_distance {
-    if only.value is none { return "retired {only.code}" }
-    kind = if plain(reading) == plain(only.code) { "exact" } else { "corrected" }
-    return "{kind} {line(only.code, only.value, wrong_symbols(reading, only.code))}"
+  slipped = @stored.filter(other => @is_slip(reading, other.code))
+  if reading.char_count() != @length and slipped.is_empty() { return "wrong length" }
+  if not reading.has('?') and slipped is [only] { return settled(reading, only, 1) }
+
+  likely = @stored.filter(other => @is_slight(reading, other.code))
+  if likely is [only]
+      and @is_within_reach(reading, only.code)
+      and (slipped.is_empty() or slipped == likely) {
+    return settled(reading, only, reported_wrong(reading, only, slipped))
   }
 
+  remaining = @stored.filter(
+    other => likely.has(other) or slipped.has(other) or @is_within_reach(reading, other.code)
+  )
   var lines = List<Text>()
   for wrong in 0..=@length {
-    if 2 * wrong >= @min_distance and wrong + unread >= @min_distance { break }
-    for other in @stored {
-      if wrong_symbols(reading, other.code) == wrong {
+    for other in remaining {
+      if reported_wrong(reading, other, slipped) == wrong {
         lines.push(line(other.code, other.value, wrong))
       }
     }
   }
 
   if lines.is_empty() { "unknown" } else { "one of {lines}" }
+}
+
+fn reported_wrong(reading: Str, stored: Stored, slipped: [Stored]) -> Int {
+  if slipped.has(stored) and not fits(reading, stored.code) { return 1 }
+  wrong_symbols(reading, stored.code)
+}
+
+fn settled(reading: Str, only: Stored, wrong: Int) -> Text {
+  if only.value is none { return "retired {only.code}" }
+  kind = if plain(reading) == plain(only.code) { "exact" } else { "corrected" }
+  "{kind} {line(only.code, only.value, wrong)}"
 }
 
 fn line(code: Str, value: Int?, wrong: Int) -> Text {
@@ -91,8 +149,12 @@ fn draw_text(edit rng: random.Rng, model: Model) -> Text {
     parts = model.stored[rng.below(model.stored.size)].code.char_list().map(c => "{c}")
   }
 
+  // One slip makes a reading to correct, and two often make a code to refuse.
+  slips = if model.is_typed { rng.below(3) } else { 0 }
+  for _ in 0..slips { add_slip(edit rng, edit parts) }
+
   may_smudge = rng.below(2) == 0
-  for _ in 0..rng.below(model.min_distance + 3) {
+  for _ in 0..rng.below(if slips > 0 { 3 } else { model.min_distance + 3 }) {
     is_smudge = may_smudge and rng.below(2) == 0
     character = if is_smudge { "?" } else { characters[rng.below(characters.size)] }
     parts[rng.below(parts.size)] = character
@@ -113,13 +175,36 @@ fn draw_text(edit rng: random.Rng, model: Model) -> Text {
   parts.join("")
 }
 
+fn add_slip(edit rng: random.Rng, edit parts: List<Text>) {
+  match rng.below(3) {
+    0 => _ = parts.remove(rng.below(parts.size))
+    1 => parts.insert(rng.below(parts.size + 1), characters[rng.below(characters.size)])
+    else => {
+      at = rng.below(parts.size - 1)
+      parts.swap(at, at + 1)
+    }
+  }
+}
+
 type Length = Int where 1 <= it <= 40
+
+// The model lists every slip of every code, which is slow for long ones.
+type TypedLength = Int where 3 <= it <= 12
 
 test "the map agrees with a plain list" (length: Length, seed: u64) {
   var rng = random.new(seed)
   min_distance = 1 + rng.below(if rng.below(4) == 0 { length } else { min(length, 5) })
-  var map = CodeMap<Int>.new(length, min_distance, look_alikes)
-  var model = Model { length, min_distance }
+  compare(edit rng, Model { length, min_distance, is_typed: false })
+}
+
+test "a typed map agrees with a plain list" (length: TypedLength, seed: u64) {
+  var rng = random.new(seed)
+  min_distance = 3 + rng.below(if rng.below(4) == 0 { length - 2 } else { min(length - 2, 2) })
+  compare(edit rng, Model { length, min_distance, is_typed: true })
+}
+
+fn compare(edit rng: random.Rng, take model: Model) {
+  var map = CodeMap<Int>.new(model.length, model.min_distance, look_alikes, typed: model.is_typed)
   for step in 0..60 {
     text = draw_text(edit rng, model)
     position = model.position(text)
