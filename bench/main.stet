@@ -13,6 +13,14 @@ const shapes: List<(Str, Size)> = [
   ("####-####-####", 5),
 ]
 
+const typed_shapes: List<(Str, Size)> = [
+  ("##########", 3),
+  ("INV-2027-##########", 3),
+  ("####-####-####", 5),
+]
+
+type Slip = swap | drop | addition
+
 fn random_code(edit rng: random.Rng, pattern: Str) -> Text {
   var code = ""
   for byte in pattern.bytes {
@@ -29,6 +37,20 @@ fn damaged(edit rng: random.Rng, code: Str, count: Size, character: Char) -> Tex
   var characters = code.char_list(), positions = List.filled_by(code.size, at => at)
   rng.shuffle(edit positions)
   for at in positions[..count] { characters[at] = character }
+  characters.map(each => "{each}").join("")
+}
+
+fn mistyped(edit rng: random.Rng, code: Str, slip: Slip) -> Text {
+  require code.size >= 2
+
+  var characters = code.char_list()
+  at = rng.below(characters.size - 1)
+  match slip {
+    :swap => characters.swap(at, at + 1)
+    :drop => _ = characters.remove(at)
+    :addition => characters.insert(at, '!')
+  }
+
   characters.map(each => "{each}").join("")
 }
 
@@ -51,14 +73,15 @@ fn time_lookups(map: CodeMap<Int>, readings: [Text]) -> Text {
   "{micros.to_fixed(1)}us"
 }
 
-fn measure(pattern: Str, min_distance: Size, count: Size) {
-  var rng = random.new(1), map = CodeMap<Int>.new(pattern.size, min_distance)
+fn measure(pattern: Str, min_distance: Size, count: Size, typed: Bool) {
+  var rng = random.new(1), map = CodeMap<Int>.new(pattern.size, min_distance, typed: typed)
   start = Clock.monotonic()
   while map.size < count {
     map.insert(random_code(edit rng, pattern), map.size) catch _ {}
   }
 
-  Console.print("{pattern}, {min_distance} apart: filled in {Clock.monotonic() - start}")
+  kind = if typed { ", typed" } else { "" }
+  Console.print("{pattern}, {min_distance} apart{kind}: filled in {Clock.monotonic() - start}")
 
   codes = map.entries().first_items(500).map(entry => "{entry.code}")
   Console.print("  exact: {time_lookups(map, codes)}")
@@ -70,12 +93,22 @@ fn measure(pattern: Str, min_distance: Size, count: Size) {
     readings = codes.map(code => damaged(edit rng, code, positions, character))
     Console.print("  {positions} {name}: {time_lookups(map, readings)}")
   }
+
+  if not typed { return }
+  for slip in Slip.all {
+    readings = codes.map(code => mistyped(edit rng, code, slip))
+    Console.print("  1 {slip.name}: {time_lookups(map, readings)}")
+  }
 }
 
 fn main() -> u8 {
   arguments = Env.args()
   if arguments is [argument] and argument.to_int() is some(count) and 1 <= count <= 1_000_000 {
-    for (pattern, min_distance) in shapes { measure(pattern, min_distance, count) }
+    for (pattern, min_distance) in shapes { measure(pattern, min_distance, count, typed: false) }
+    for (pattern, min_distance) in typed_shapes {
+      measure(pattern, min_distance, count, typed: true)
+    }
+
     return 0
   }
 
