@@ -11,6 +11,7 @@ import ./distance {
   Symbol, count_unreadable, count_wrong, is_readable, triangle_inequality, unreadable_symbols,
   wrong_symbols,
 }
+import ./drops { Drops }
 import ./index { Index, is_increasing }
 import ./look_alikes { characters_of, is_undeclared }
 import ./scheme { Scheme }
@@ -23,6 +24,7 @@ pub type SchemeError = scheme.SchemeError
 pub type CodeMap<T: Owned> {
   scheme: Scheme,
   index: Index,
+  drops: Drops,  // This stays empty unless the map is typed.
   spellings: List<Text>,
   values: List<T?>,         // A retired code's value is none.
   pub readonly size: Size,  // The number of live codes.
@@ -32,6 +34,10 @@ pub type CodeMap<T: Owned> {
   claim @size == @values.count(value => value is not none)
   claim every id, code in @index.codes {
     code == @scheme.symbols_of(@spellings[id]) and is_readable(code)
+  }
+
+  claim if @scheme.is_typed {
+    every code in @index.codes { @drops.covers(code) }
   }
 
   // Every two stored codes, live or retired, differ in at least the chosen number of positions.
@@ -138,6 +144,7 @@ pub fn CodeMap.new(
   CodeMap {
     scheme: Scheme.new(length, min_distance, look_alikes, unreadable, typed),
     index: Index.new(length, min_distance),
+    drops: Drops.new(),
     spellings: [],
     values: [],
     size: 0,
@@ -168,7 +175,9 @@ fn CodeMap.store(edit self, code: Str, take value: T?) fails Refusal {
   claim if fails reason { @is_reason(reason, code) }
 
   if @refusal(code) is some(reason) { fail reason }
-  @index.add(@scheme.symbols(code))
+  symbols = @scheme.symbols(code)
+  if @scheme.is_typed { @drops.add(symbols) }
+  @index.add(symbols)
   @spellings.push(code)
   if value is not none { @size += 1 }
   @values.push(value)
@@ -197,7 +206,7 @@ pub fn CodeMap.refusal(self, code: Str) -> Refusal? {
   }
 
   if not @scheme.is_typed { return none }
-  rival = try oldest_confusable(@index, symbols, @scheme.min_distance)
+  rival = try oldest_confusable(@index, @drops, symbols, @scheme.min_distance)
   :confusable(Rival { code: @spellings[rival], is_retired: @values[rival] is none })
 }
 

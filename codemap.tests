@@ -335,3 +335,11 @@ test "a map that isn't typed knows nothing of typing slips" {
   other.insert("213499", 2)
   expect described(other.lookup("2134?6")) == "corrected 213499=2 [1]"
 }
+
+// With a search for every pair of positions, each of these inserts would take many seconds.
+test "a typed map takes long codes" {
+  (run, rest) = ("0".repeat(1000), "123456789".repeat(100))
+  map = typed_map(["{run}{rest}", "{rest}{run}"])
+  expect map.refusal("{run[1..]}{rest}X") is :confusable(rival) and rival.code == "{run}{rest}"
+  expect map.lookup("{rest[1..]}{run}") is :corrected(found) and found.value == 2
+}

@@ -1,5 +1,6 @@
 // Finds the stored codes that a typing slip links to a reading, or to a new code.
 import ./distance { Symbol, unreadable_symbols }
+import ./drops { Drops }
 import ./index { Index, is_increasing }
 import ./slips { count_typed_wrong, is_slip, shortened, swapped, undo_slip }
 
@@ -28,11 +29,16 @@ pub fn find_slips(index: Index, reading: [Symbol]) -> List<Size> {
 //
 // It's enough to try this code's own drops and swaps. Two codes that share an addition also share a
 // drop, and a swap in a stored code can as well be made in this one.
-pub fn oldest_confusable(index: Index, code: [Symbol], min_distance: Size) -> Size? {
+pub fn oldest_confusable(index: Index, drops: Drops, code: [Symbol], min_distance: Size) -> Size? {
   require code.size == index.length()
 
   var found = List<Size>()
-  for at in 0..code.size { found.append(find_slips(index, shortened(code, at))) }
+  for at in 0..code.size {
+    // Dropping any of a run of equal symbols leaves the same reading.
+    if at > 0 and code[at] == code[at - 1] { continue }
+    reading = shortened(code, at)
+    if drops.may_have(reading) { found.append(find_slips(index, reading)) }
+  }
 
   // From a distance of 5, a swap can be corrected as two wrong symbols, so it's already safe.
   if min_distance < 5 {

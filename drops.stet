@@ -1,0 +1,31 @@
+// Remembers what's left of each stored code when one of its characters is dropped.
+//
+// To find the codes that a short reading was dropped from takes a search for every position. A new
+// code has as many drops, so this saves a number of searches that's the square of the length.
+import ./distance { Symbol }
+import ./slips { shortened }
+
+// It keeps only hashes, so it can take a reading for a drop by mistake, but never misses one.
+pub type Drops { hashes: Set<u64> }
+
+pub fn Drops.new() -> Drops { Drops { hashes: Set() } }
+
+pub fn Drops.add(edit self, code: [Symbol]) {
+  claim @covers(code) and @keeps(old self)
+
+  for at in 0..code.size { @hashes.add(hash(shortened(code, at))) }
+}
+
+pub fn Drops.may_have(self, reading: [Symbol]) -> Bool { @hashes.has(hash(reading)) }
+
+fn hash(symbols: [Symbol]) -> u64 {
+  var total: u64 = 0
+  for symbol in symbols { total = total *% 0x9e37_79b9_7f4a_7c15 +% u64(symbol) }
+  total
+}
+
+pub spec fn Drops.covers(self, code: [Symbol]) -> Bool {
+  every at in 0..code.size { @may_have(shortened(code, at)) }
+}
+
+pub spec fn Drops.keeps(self, before: Drops) -> Bool { @hashes.has_all(before.hashes) }
