@@ -35,6 +35,36 @@ fn run(shape: Size, count: Size, call: Call?) {
   }
 }
 
+// A typed map's calls that involve slips.
+type TypedCall = swap | drop | addition | smudged_drop | refusal
+
+// Does what `run` does, for a typed map.
+fn run_typed(count: Size, call: TypedCall?) {
+  (pattern, min_distance) = typed_shapes[0]
+  var rng = random.new(1), map = CodeMap<Int>.new(pattern.size, min_distance, typed: true)
+  while map.size < count {
+    map.insert(random_code(edit rng, pattern), map.size) catch _ {}
+  }
+
+  codes = map.entries().map(entry => "{entry.code}")
+  for step in 0..calls_per_run {
+    number = step * count / calls_per_run
+    code = codes[number]
+    swap = mistyped(edit rng, code, :swap)
+    drop = mistyped(edit rng, code, :drop)
+    addition = mistyped(edit rng, code, :addition)
+    smudged_drop = damaged(edit rng, drop, 1, '?')
+    expect match call {
+      some(:swap) => leads_to(map.lookup(swap), number)
+      some(:drop) => leads_to(map.lookup(drop), number)
+      some(:addition) => leads_to(map.lookup(addition), number)
+      some(:smudged_drop) => leads_to(map.lookup(smudged_drop), number)
+      some(:refusal) => map.refusal("{code[1..]}!") is :confusable(_)
+      none => true
+    }
+  }
+}
+
 // Fills a map with `count` codes, whose format changes halfway.
 fn fill_in_two_formats(count: Size) {
   var rng = random.new(1), map = CodeMap<Int>.new(length: 22, min_distance: 3)
@@ -52,3 +82,5 @@ fn is_accepted(edit map: CodeMap<Int>, code: Str) -> Bool {
 test "each call whose work is counted gives the right answer" {
   run(each(0..shapes.size), calls_per_run, each(Call.all))
 }
+
+test "so does each call on a typed map" { run_typed(calls_per_run, each(TypedCall.all)) }

@@ -30,6 +30,10 @@ def work_by_call(count):
     by_call = {(shape, "filling, per code"): total / count for (shape,), total in filling.items()}
     for (shape, call), total in work(count, "each(Call.all)").items():
         by_call[shape, call] = total - filling[shape,]
+    [typed_filling] = work_of(f"run_typed({count}, none)").values()
+    by_call["typed", "filling, per code"] = typed_filling / count
+    for (call,), total in work_of(f"run_typed({count}, each(TypedCall.all))").items():
+        by_call["typed", call] = total - typed_filling
     return by_call
 
 
