@@ -15,8 +15,11 @@ import ./drops { Drops }
 import ./index { Index, is_increasing }
 import ./look_alikes { characters_of, is_undeclared }
 import ./scheme { Scheme }
-import ./slip_search { find_slips, oldest_confusable }
-import ./slips { are_confusable, count_typed_wrong, is_slip }
+import ./slip_search { can_search, find_slips, oldest_confusable }
+import ./slips {
+  are_confusable, count_typed_wrong, is_slip, shared_reading_confuses, swap_is_two_wrong,
+  smudged_swap_confuses,
+}
 
 pub type SchemeError = scheme.SchemeError
 
@@ -206,6 +209,7 @@ pub fn CodeMap.refusal(self, code: Str) -> Refusal? {
   }
 
   if not @scheme.is_typed { return none }
+  prove @keeps_distance(code) and can_search(@index, @drops, symbols, @scheme.min_distance)
   rival = try oldest_confusable(@index, @drops, symbols, @scheme.min_distance)
   :confusable(Rival { code: @spellings[rival], is_retired: @values[rival] is none })
 }
@@ -298,8 +302,14 @@ pub fn CodeMap.lookup(self, reading: Str) -> Lookup<T> {
   unread = count_unreadable(symbols)
   slipped = @slipped(symbols)
 
+  prove every id in 0..@spellings.size { slipped.has(id) == @is_typing_slip(reading, id) }
+  prove if not slipped.is_empty() { @is_typing_slip(reading, slipped[0]) }
+
   // Without unreadable positions, no second code can explain the reading.
-  if unread == 0 and slipped is [id] { return @answer(symbols, id) }
+  if unread == 0 and slipped.first() is some(id) {
+    proof no_other_explains(self, reading, id)
+    return @answer(symbols, id)
+  }
 
   if symbols.size != @scheme.length {
     if not slipped.is_empty() { return @shortlist(symbols, slipped) }
@@ -324,6 +334,10 @@ pub fn CodeMap.lookup(self, reading: Str) -> Lookup<T> {
       and @is_slight_misreading(reading, likely[1])
   }
 
+  prove if slipped.find_where(other => not likely.has(other)) is some(at) {
+    @is_typing_slip(reading, slipped[at])
+  }
+
   // With more damage, it could as well be a code that fits beside this one but isn't in the map.
   if likely is [id]
       and @wrong(symbols, id) + unread < @scheme.min_distance
@@ -338,11 +352,17 @@ pub fn CodeMap.lookup(self, reading: Str) -> Lookup<T> {
   prove every id in 0..@spellings.size { near.has(id) == @is_near(reading, id) }
 
   remaining = union(near, slipped)
+  prove every id in 0..@spellings.size { remaining.has(id) == @is_candidate(reading, id) }
   if remaining.is_empty() { :unknown } else { @shortlist(symbols, remaining) }
 }
 
 // In a typed map, returns the ids of the codes that the reading is one typing slip from.
 fn CodeMap.slipped(self, reading: [Symbol]) -> List<Size> {
+  claim is_increasing(result) and every id in result { id < @spellings.size }
+  claim every id, code in @index.codes {
+    result.has(id) == (@scheme.is_typed and is_slip(reading, code))
+  }
+
   if @scheme.is_typed { find_slips(@index, reading) } else { [] }
 }
 
@@ -421,6 +441,26 @@ fn CodeMap.wrong(self, reading: [Symbol], id: Size) -> Size {
   require id < @spellings.size, reading.size == @scheme.length
 
   count_wrong(reading, @index.codes[id])
+}
+
+proof fn no_other_explains<T: Owned>(map: CodeMap<T>, reading: Str, own: Size) {
+  require map.unread_in(reading) == 0, map.is_typing_slip(reading, own)
+  claim every other in 0..map.spellings.size {
+    other == own or not map.is_explained(reading, other)
+  }
+
+  prove every other in 0..map.spellings.size {
+    other == own or not map.is_explained(reading, other)
+  } by {
+    if map.is_explained(reading, other) {
+      shared_reading_confuses(
+        map.scheme.symbols_of(reading),
+        map.index.codes[own],
+        map.index.codes[other],
+        map.scheme.min_distance,
+      )
+    }
+  }
 }
 
 // `get` lends a place, so it can't have claims of its own.

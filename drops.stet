@@ -16,16 +16,37 @@ pub fn Drops.add(edit self, code: [Symbol]) {
   for at in 0..code.size { @hashes.add(hash(shortened(code, at))) }
 }
 
-pub fn Drops.may_have(self, reading: [Symbol]) -> Bool { @hashes.has(hash(reading)) }
+pub fn Drops.may_have(self, reading: [Symbol]) -> Bool {
+  claim result == @has_hash_of(reading)
+
+  @hashes.has(hash(reading))
+}
 
 fn hash(symbols: [Symbol]) -> u64 {
+  claim result == hash_of(symbols)
+
   var total: u64 = 0
-  for symbol in symbols { total = total *% 0x9e37_79b9_7f4a_7c15 +% u64(symbol) }
+  for symbol in symbols { total = mix(total, symbol) }
   total
 }
 
-pub spec fn Drops.covers(self, code: [Symbol]) -> Bool {
-  every at in 0..code.size { @may_have(shortened(code, at)) }
+fn mix(total: u64, symbol: Symbol) -> u64 { total *% 0x9e37_79b9_7f4a_7c15 +% u64(symbol) }
+
+// The claims above are written in terms of these definitions.
+
+spec fn hash_of(symbols: [Symbol]) -> u64 {
+  last = symbols.last() else return 0
+  mix(hash_of(symbols[..symbols.size - 1]), last)
 }
 
-pub spec fn Drops.keeps(self, before: Drops) -> Bool { @hashes.has_all(before.hashes) }
+pub spec fn Drops.has_hash_of(self, reading: [Symbol]) -> Bool { @hashes.has(hash_of(reading)) }
+
+pub spec fn Drops.covers(self, code: [Symbol]) -> Bool {
+  every at in 0..code.size { @has_hash_of(code.without(at)) }
+}
+
+pub spec fn Drops.keeps(self, before: Drops) -> Bool {
+  every each: u64 {
+    if before.hashes.has(each) { @hashes.has(each) }
+  }
+}

@@ -19,6 +19,19 @@ pub proof fn light_damage_is_always_corrected(map: CodeMap<Int>, reading: Str, o
       map.index.codes[other],
     )
   }
+
+  prove every other in 0..map.spellings.size {
+    other == own or not map.is_typing_slip(reading, other)
+  } by {
+    if map.is_typing_slip(reading, other) {
+      smudged_swap_confuses(
+        map.scheme.symbols_of(reading),
+        map.index.codes[own],
+        map.index.codes[other],
+        map.scheme.min_distance,
+      )
+    }
+  }
 }
 
 // Say that a label was printed with a code that the map would accept, but was never stored. However
@@ -34,6 +47,12 @@ pub proof fn smudged_stranger_gets_no_entry(map: CodeMap<Int>, reading: Str, str
       map.scheme.symbols_of(stranger),
       map.index.codes[id],
     )
+  }
+
+  prove every id in 0..map.spellings.size {
+    map.unread_in(reading) > 0 or not map.is_typing_slip(reading, id)
+  } by {
+    swap_is_two_wrong(map.scheme.symbols_of(reading), map.index.codes[id])
   }
 }
 

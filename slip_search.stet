@@ -1,8 +1,11 @@
 // Finds the stored codes that a typing slip links to a reading, or to a new code.
-import ./distance { Symbol, unreadable_symbols }
+import ./distance { Symbol, is_readable, unreadable_symbols, wrong_symbols }
 import ./drops { Drops }
 import ./index { Index, is_increasing }
-import ./slips { count_typed_wrong, is_slip, shortened, swapped, undo_slip }
+import ./slips {
+  are_confusable, count_typed_wrong, explains_drop, explains_swap, is_slip, is_slip_at,
+  own_slips_suffice, short_slip_is_a_drop, shortened, swap_is_two_wrong, swapped, undo_slip,
+}
 
 // Returns the ids of the codes that the reading is one typing slip from, in increasing order.
 pub fn find_slips(index: Index, reading: [Symbol]) -> List<Size> {
@@ -14,6 +17,11 @@ pub fn find_slips(index: Index, reading: [Symbol]) -> List<Size> {
 
   var found = List<Size>()
   for at in 0..index.length() + 1 {
+    invariant every id in found { id < index.codes.size }
+    invariant every id, code in index.codes {
+      found.has(id) == any done in 0..at { is_slip_at(reading, code, done) }
+    }
+
     if undo_slip(reading, index.length(), at) is some(undone) {
       found.append(index.within(undone, 0))
     }
@@ -31,26 +39,113 @@ pub fn find_slips(index: Index, reading: [Symbol]) -> List<Size> {
 // drop, and a swap in a stored code can as well be made in this one.
 pub fn oldest_confusable(index: Index, drops: Drops, code: [Symbol], min_distance: Size) -> Size? {
   require code.size == index.length()
-
-  var found = List<Size>()
-  for at in 0..code.size {
-    // Dropping any of a run of equal symbols leaves the same reading.
-    if at > 0 and code[at] == code[at - 1] { continue }
-    reading = shortened(code, at)
-    if drops.may_have(reading) { found.append(find_slips(index, reading)) }
+  claim if result is some(id) { id < index.codes.size }
+  claim if can_search(index, drops, code, min_distance) {
+    (if result is some(id) { are_confusable(code, index.codes[id], min_distance) })
+      and every older in 0..(result else index.codes.size) {
+        not are_confusable(code, index.codes[older], min_distance)
+      }
   }
 
+  claim if is_readable(code) and index.segment_count() >= 3 { Index.scan never called }
+
+  var found = find_explaining_drops(index, drops, code)
+
   // From a distance of 5, a swap can be corrected as two wrong symbols, so it's already safe.
-  if min_distance < 5 {
-    for at in 0..code.size - 1 { found.append(find_explaining(index, swapped(code, at))) }
+  if min_distance < 5 { found.append(find_explaining_swaps(index, code)) }
+
+  prove if can_search(index, drops, code, min_distance) {
+    every id, other in index.codes { found.has(id) == are_confusable(code, other, min_distance) }
+  } by {
+    prove every id, other in index.codes {
+      found.has(id) == are_confusable(code, other, min_distance)
+    } by {
+      own_slips_suffice(code, other, min_distance)
+    }
   }
 
   found.min()
 }
 
-// Returns the codes from which the reading has at most one wrong symbol, or one swap.
-fn find_explaining(index: Index, reading: [Symbol]) -> List<Size> {
-  require reading.size == index.length()
+fn find_explaining_drops(index: Index, drops: Drops, code: [Symbol]) -> List<Size> {
+  claim every id in result { id < index.codes.size }
+  claim every id, other in index.codes {
+    if is_readable(code) and code.size == other.size and drops.covers(other) {
+      result.has(id) == any at in 0..code.size { explains_drop(code, other, at) }
+    }
+  }
 
-  index.within(reading, 2).filter(id => count_typed_wrong(reading, index.codes[id]) <= 1)
+  claim if is_readable(code) and index.segment_count() >= 3 { Index.scan never called }
+
+  var found = List<Size>()
+  for at in 0..code.size {
+    invariant every id in found { id < index.codes.size }
+    invariant every id, other in index.codes {
+      if is_readable(code) and code.size == other.size and drops.covers(other) {
+        found.has(id) == any done in 0..at { explains_drop(code, other, done) }
+      }
+    }
+
+    // Dropping any of a run of equal symbols leaves the same reading.
+    if at > 0 and code[at] == code[at - 1] {
+      prove code.without(at) == code.without(at - 1)
+      prove every other in index.codes {
+        explains_drop(code, other, at) == explains_drop(code, other, at - 1)
+      }
+
+      continue
+    }
+
+    reading = shortened(code, at)
+    prove every other in index.codes {
+      if is_readable(code)
+          and code.size == other.size
+          and drops.covers(other)
+          and explains_drop(code, other, at) {
+        drops.has_hash_of(reading)
+      }
+    } by {
+      short_slip_is_a_drop(reading, other)
+    }
+
+    if drops.may_have(reading) { found.append(find_slips(index, reading)) }
+  }
+
+  found
+}
+
+// Returns the codes from which one of this code's swaps has at most one wrong symbol, or one swap.
+fn find_explaining_swaps(index: Index, code: [Symbol]) -> List<Size> {
+  require code.size == index.length()
+  claim every id in result { id < index.codes.size }
+  claim every id, other in index.codes {
+    result.has(id) == any at in 0..code.size - 1 { explains_swap(code, other, at) }
+  }
+
+  claim if is_readable(code) and index.segment_count() >= 3 { Index.scan never called }
+
+  var found = List<Size>()
+  for at in 0..code.size - 1 {
+    invariant every id in found { id < index.codes.size }
+    invariant every id, other in index.codes {
+      found.has(id) == any done in 0..at { explains_swap(code, other, done) }
+    }
+
+    reading = swapped(code, at)
+    close = index.within(reading, 2).filter(id => count_typed_wrong(reading, index.codes[id]) <= 1)
+    prove every id, other in index.codes { close.has(id) == explains_swap(code, other, at) } by {
+      swap_is_two_wrong(reading, other)
+    }
+
+    found.append(close)
+  }
+
+  found
+}
+
+// The code keeps its distance from the stored ones, and their drops are all known.
+pub spec fn can_search(index: Index, drops: Drops, code: [Symbol], min_distance: Int) -> Bool {
+  is_readable(code) and min_distance >= 3 and every other in index.codes {
+    is_readable(other) and drops.covers(other) and wrong_symbols(code, other) >= min_distance
+  }
 }

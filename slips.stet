@@ -1,9 +1,17 @@
 // Typing slips: two neighbors swapped, one character dropped, or one character added.
-import ./distance { Symbol, count_wrong, is_readable, unreadable, wrong_symbols }
+
+part slip_proofs
+
+import ./distance {
+  Symbol, count_wrong, is_readable, triangle_inequality, unreadable, unreadable_symbols,
+  wrong_before, wrong_symbols,
+}
 
 // Exchanges the symbols at `at` and `at + 1`.
 pub fn swapped(symbols: [Symbol], at: Size) -> List<Symbol> {
   require at + 1 < symbols.size
+  claim result == with_swap(symbols, at)
+  claim unreadable_symbols(result) == unreadable_symbols(symbols)
 
   var changed = copy symbols
   changed.swap(at, at + 1)
@@ -12,6 +20,8 @@ pub fn swapped(symbols: [Symbol], at: Size) -> List<Symbol> {
 
 pub fn shortened(symbols: [Symbol], at: Size) -> List<Symbol> {
   require at < symbols.size
+  claim result == symbols.without(at)
+  claim unreadable_symbols(result) <= unreadable_symbols(symbols)
 
   var changed = copy symbols
   changed.remove(at)
@@ -21,6 +31,16 @@ pub fn shortened(symbols: [Symbol], at: Size) -> List<Symbol> {
 // Returns what a code of this length has to fit, if the reading came from it by a slip at `at`. The
 // reading's length says which kind of slip that was. Returns none if there can't be one.
 pub fn undo_slip(reading: [Symbol], length: Size, at: Size) -> List<Symbol>? {
+  claim if result is some(undone) {
+    undone.size == length and unreadable_symbols(undone) <= unreadable_symbols(reading) + 1
+  }
+
+  claim every code: List<Symbol> {
+    if code.size == length {
+      is_slip_at(reading, code, at) == (result is some(undone) and wrong_symbols(undone, code) == 0)
+    }
+  }
+
   if reading.size == length and at + 1 < length { return swapped(reading, at) }
   if reading.size == length + 1 and at <= length { return shortened(reading, at) }
   if reading.size + 1 != length or at >= length { return none }
@@ -57,11 +77,17 @@ pub fn count_typed_wrong(reading: [Symbol], code: [Symbol]) -> Size {
 
 // In a typed map, some reading with no unreadable position would be explained by both codes.
 pub spec fn are_confusable(a: [Symbol], b: [Symbol], min_distance: Int) -> Bool {
-  any reading: List<Symbol> {
-    is_readable(reading)
-      and explains(a, reading, min_distance)
-      and explains(b, reading, min_distance)
-  }
+  opaque
+  any reading: Reading { is_shared(reading, a, b, min_distance) }
+}
+
+// Unlike a List, this can be of any length.
+spec data Reading { symbols: [Symbol] }
+
+spec fn is_shared(reading: Reading, a: [Symbol], b: [Symbol], min_distance: Int) -> Bool {
+  is_readable(reading.symbols)
+    and explains(a, reading.symbols, min_distance)
+    and explains(b, reading.symbols, min_distance)
 }
 
 pub spec fn explains(code: [Symbol], reading: [Symbol], min_distance: Int) -> Bool {
@@ -72,6 +98,7 @@ pub spec fn explains(code: [Symbol], reading: [Symbol], min_distance: Int) -> Bo
 // The reading is one typing slip from the code, if its unreadable positions hide the right symbols.
 // A swap of two equal symbols counts, though it changes nothing.
 pub spec fn is_slip(reading: [Symbol], code: [Symbol]) -> Bool {
+  opaque
   any at in 0..=code.size { is_slip_at(reading, code, at) }
 }
 
@@ -104,6 +131,12 @@ spec fn is_addition_at(reading: [Symbol], code: [Symbol], at: Int) -> Bool {
     and 0 <= at < reading.size
     and (every before in 0..at { fits(reading[before], code[before]) })
     and every after in at..code.size { fits(reading[after + 1], code[after]) }
+}
+
+pub spec fn with_swap(symbols: [Symbol], at: Int) -> [Symbol] {
+  require 0 <= at < symbols.size - 1
+
+  symbols.with_item_at(at, symbols[at + 1]).with_item_at(at + 1, symbols[at])
 }
 
 spec fn fits(seen: Symbol, actual: Symbol) -> Bool { seen == unreadable or seen == actual }
