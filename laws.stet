@@ -62,3 +62,34 @@ pub proof fn unknown_means_near_no_code(map: CodeMap<Int>, reading: Str) {
     == (map.has_right_length(reading)
       and every id in 0..map.spellings.size { not map.is_candidate(reading, id) })
 }
+
+// Say that someone made one slip in typing a stored code. They get that code's own answer, so a
+// retired code's slip never gets a live entry. If some positions are unreadable as well, they may
+// get a list that has it, but never another code's entry.
+pub proof fn typing_slip_finds_its_own_code(
+  map: CodeMap<Int>,
+  own: Size,
+  at: Size,
+  typed: [Symbol],
+  reading: Str,
+) {
+  require map.scheme.is_typed, own < map.spellings.size
+  require is_mistyped(map.scheme.symbols_of(map.spellings[own]), at, typed)
+  require map.scheme.symbols_of(reading).size == typed.size
+  require wrong_symbols(map.scheme.symbols_of(reading), typed) == 0
+  claim map.answers_with(map.lookup(reading), own)
+    or (map.unread_in(reading) > 0 and map.offers(map.lookup(reading), own))
+  claim every other in 0..map.spellings.size {
+    other == own or not map.answers_with(map.lookup(reading), other)
+  }
+
+  prove is_slip_at(map.scheme.symbols_of(reading), map.index.codes[own], at)
+  prove map.is_typing_slip(reading, own)
+}
+
+// This makes each slip from the code, so it wouldn't share a mistake in how `is_slip` spots one.
+spec fn is_mistyped(code: [Symbol], at: Size, typed: [Symbol]) -> Bool {
+  (at + 1 < code.size and typed == code[..at] + [code[at + 1], code[at]] + code[at + 2..])
+    or (at < code.size and typed == code[..at] + code[at + 1..])
+    or (at <= code.size and at < typed.size and typed == code[..at] + [typed[at]] + code[at..])
+}
