@@ -18,7 +18,7 @@ import ./scheme { Scheme }
 import ./slip_search { can_search, find_slips, oldest_confusable }
 import ./slips {
   are_confusable, count_typed_wrong, is_slip, is_slip_at, shared_reading_confuses,
-  swap_is_two_wrong, smudged_swap_confuses,
+  smudged_swap_confuses,
 }
 
 pub type SchemeError = scheme.SchemeError

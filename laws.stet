@@ -48,12 +48,6 @@ pub proof fn smudged_stranger_gets_no_entry(map: CodeMap<Int>, reading: Str, str
       map.index.codes[id],
     )
   }
-
-  prove every id in 0..map.spellings.size {
-    map.unread_in(reading) > 0 or not map.is_typing_slip(reading, id)
-  } by {
-    swap_is_two_wrong(map.scheme.symbols_of(reading), map.index.codes[id])
-  }
 }
 
 // A reading that resembles no stored code is never offered one, and only such a reading is unknown.
@@ -84,7 +78,6 @@ pub proof fn typing_slip_finds_its_own_code(
   }
 
   prove is_slip_at(map.scheme.symbols_of(reading), map.index.codes[own], at)
-  prove map.is_typing_slip(reading, own)
 }
 
 // This makes each slip from the code, so it wouldn't share a mistake in how `is_slip` spots one.

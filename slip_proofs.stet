@@ -30,18 +30,17 @@ pub proof fn own_slips_suffice(code: [Symbol], other: [Symbol], min_distance: In
     shared_reading_is_found(reading.symbols, code, other, min_distance)
   }
 
+  // The other way round, the drop or the swap is itself a reading that both codes explain.
   prove every at in 0..code.size {
     if explains_drop(code, other, at) { are_confusable(code, other, min_distance) }
   } by {
     prove is_slip_at(code.without(at), code, at)
-    shared_reading_confuses(code.without(at), code, other, min_distance)
   }
 
   prove every at in 0..code.size - 1 {
     if explains_swap(code, other, at) { are_confusable(code, other, min_distance) }
   } by {
     prove is_slip_at(with_swap(code, at), code, at)
-    shared_reading_confuses(with_swap(code, at), code, other, min_distance)
   }
 }
 
@@ -55,9 +54,6 @@ pub proof fn shared_reading_confuses(
     explains(a, reading, min_distance),
     explains(b, reading, min_distance)
   claim are_confusable(a, b, min_distance) and are_confusable(b, a, min_distance)
-
-  prove is_shared(Reading { symbols: reading }, a, b, min_distance)
-  prove is_shared(Reading { symbols: reading }, b, a, min_distance)
 }
 
 // If a lightly damaged reading of one code may be a swap of another, both explain that swap.
@@ -79,7 +75,6 @@ pub proof fn smudged_swap_confuses(
     swap = with_swap(other, at)
     prove wrong_symbols(reading, swap) == 0 and is_slip_at(swap, other, at)
     triangle_inequality(reading, swap, own)
-    shared_reading_confuses(swap, own, other, min_distance)
   }
 }
 
@@ -135,9 +130,6 @@ proof fn shared_addition_is_shared_drop(
   require is_addition_at(reading, a, a_at), is_addition_at(reading, b, b_at)
   claim explains_drop(a, b, if a_at < b_at { b_at - 1 } else { b_at })
 
-  prove a == reading.without(a_at) and b == reading.without(b_at)
-  prove a_at != b_at
-
   if a_at < b_at {
     prove is_slip_at(a.without(b_at - 1), b, a_at)
   } else {
@@ -148,23 +140,11 @@ proof fn shared_addition_is_shared_drop(
 pub proof fn short_slip_is_a_drop(reading: [Symbol], code: [Symbol]) {
   require is_readable(reading), reading.size < code.size, is_slip(reading, code)
   claim any at in 0..code.size { reading == code.without(at) }
-
-  prove every at in 0..=code.size {
-    if is_slip_at(reading, code, at) { reading == code.without(at) }
-  }
 }
 
 pub proof fn swap_is_two_wrong(reading: [Symbol], code: [Symbol]) {
   require reading.size == code.size
   claim if is_slip(reading, code) { wrong_symbols(reading, code) <= 2 }
-
-  prove every at in 0..=code.size {
-    if is_swap_at(reading, code, at) { wrong_symbols(reading, code) <= 2 }
-  } by {
-    prove every end in 0..=code.size {
-      wrong_before(reading, code, end) <= Int(end > at) + Int(end > at + 1)
-    }
-  }
 }
 
 // The reading is a swap of b. Making that swap in a leaves a as far from b as it was from the

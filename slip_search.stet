@@ -79,7 +79,6 @@ fn find_explaining_drops(index: Index, drops: Drops, code: [Symbol]) -> List<Siz
 
   var found = List<Size>()
   for at in 0..code.size {
-    invariant every id in found { id < index.codes.size }
     invariant every id, other in index.codes {
       if is_readable(code) and code.size == other.size and drops.covers(other) {
         found.has(id) == any done in 0..at { explains_drop(code, other, done) }
@@ -89,10 +88,6 @@ fn find_explaining_drops(index: Index, drops: Drops, code: [Symbol]) -> List<Siz
     // Dropping any of a run of equal symbols leaves the same reading.
     if at > 0 and code[at] == code[at - 1] {
       prove code.without(at) == code.without(at - 1)
-      prove every other in index.codes {
-        explains_drop(code, other, at) == explains_drop(code, other, at - 1)
-      }
-
       continue
     }
 
