@@ -3,7 +3,7 @@ import ./distance { Symbol, is_readable, unreadable_symbols, wrong_symbols }
 import ./drops { Drops }
 import ./index { Index, is_increasing }
 import ./slips {
-  are_confusable, count_typed_wrong, explains_drop, explains_swap, is_slip, is_slip_at,
+  are_confusable, count_typed_wrong, explains, explains_drop, explains_swap, is_slip, is_slip_at,
   own_slips_suffice, short_slip_is_a_drop, shortened, swap_is_two_wrong, swapped, undo_slip,
 }
 
@@ -109,7 +109,6 @@ fn find_explaining_drops(index: Index, drops: Drops, code: [Symbol]) -> List<Siz
   found
 }
 
-// Returns the codes from which one of this code's swaps has at most one wrong symbol, or one swap.
 fn find_explaining_swaps(index: Index, code: [Symbol]) -> List<Size> {
   require code.size == index.length()
   claim every id in result { id < index.codes.size }
@@ -126,13 +125,30 @@ fn find_explaining_swaps(index: Index, code: [Symbol]) -> List<Size> {
       found.has(id) == any done in 0..at { explains_swap(code, other, done) }
     }
 
-    reading = swapped(code, at)
-    close = index.within(reading, 2).filter(id => count_typed_wrong(reading, index.codes[id]) <= 1)
-    prove every id, other in index.codes { close.has(id) == explains_swap(code, other, at) } by {
-      swap_is_two_wrong(reading, other)
-    }
+    found.append(find_one_off(index, swapped(code, at)))
+  }
 
-    found.append(close)
+  found
+}
+
+// Returns the codes from which the reading has at most one wrong symbol, or one swap.
+fn find_one_off(index: Index, reading: [Symbol]) -> List<Size> {
+  require reading.size == index.length()
+  claim every id in result { id < index.codes.size }
+  claim every id, code in index.codes { result.has(id) == explains(code, reading, 3) }
+  claim if is_readable(reading) and index.segment_count() >= 3 { Index.scan never called }
+
+  close = index.within(reading, 2)
+  prove every id, code in index.codes {
+    if explains(code, reading, 3) { close.has(id) }
+  } by {
+    swap_is_two_wrong(reading, code)
+  }
+
+  // With a `filter` here, an importer can't prove this function's claims (test/import.sh).
+  var found = List<Size>()
+  for id in close {
+    if count_typed_wrong(reading, index.codes[id]) <= 1 { found.push(id) }
   }
 
   found

@@ -25,6 +25,11 @@ fn main() {
   if parcels.lookup("AAAAAB") is :corrected(found) { Console.print("{found.value.kilos}") }
   if parcels.retire("AAAAAA") is some(parcel) { Console.print("{parcel.kilos}") }
   Console.print("{parcels.size} of {parcels.entries().size}")
+
+  var typed = CodeMap<Parcel>.new(length: 6, min_distance: 3, typed: true)
+  typed.insert("123456", Parcel { kilos: 4.5 })
+  if typed.lookup("12456") is :corrected(found) { Console.print("{found.value.kilos}") }
+  if typed.refusal("234567") is :confusable(rival) { Console.print(rival.code) }
 }
 END
 
@@ -39,4 +44,6 @@ stet prove
 stet build -o program
 test "$(./program)" = "2.5
 2.5
-0 of 2"
+0 of 2
+4.5
+123456"
