@@ -29,11 +29,38 @@ fn main() {
 
 demo/main.stet is a longer example. Build it with `stet build demo/main.stet -o tmp/demo`.
 
+## Codes that people type
+People also swap two neighbors, drop a character or type one too many. A *typed map* puts any one
+such *typing slip* right:
+
+```stet
+import local/codemap { CodeMap }
+
+fn main() {
+  var orders = CodeMap<Text>.new(length: 6, min_distance: 3, typed: true)
+  orders.insert("123456", "a kettle")
+
+  // 23456 could be either. Prints "a typing slip could confuse the code with 123456".
+  orders.insert("234567", "a toaster") catch refusal { Console.print("{refusal}") }
+
+  // Prints "a kettle, corrected to 123456" three times.
+  for reading in ["213456", "12456", "1233456"] {
+    if orders.lookup(reading) is :corrected(order) {
+      Console.print("{order.value}, corrected to {order.code}")
+    }
+  }
+}
+```
+
+A typed map holds somewhat fewer codes, since it refuses any that a slip could confuse with a stored
+one. Trying every six-digit code in a random order at distance 3, it took 3,554 where another map
+took 4,171. Two slips, or a slip and a wrong symbol, can still reach a wrong entry.
+
 ## Calls
 | Call | What it does |
 |-|-|
-| `CodeMap<T>.new(length, min_distance, look_alikes, unreadable)` | Makes an empty map. Each text in `look_alikes` lists characters that count as the same, and there are none by default. `unreadable` is the character that marks an unreadable position, `'?'` by default. It fails unless the distance is from 1 to the length, and the mark isn't a look-alike. |
-| `insert(code, value)` | Stores a value. It fails with a `Refusal` if the code has the wrong length, has the mark, or is too close to a stored code, and then names the nearest one. |
+| `CodeMap<T>.new(length, min_distance, look_alikes, unreadable, typed)` | Makes an empty map. Each text in `look_alikes` lists characters that count as the same, and there are none by default. `unreadable` is the character that marks an unreadable position, `'?'` by default. `typed` makes a typed map, and is off by default. It fails unless the distance is from 1 to the length, or from 3 in a typed map, and the mark isn't a look-alike. |
+| `insert(code, value)` | Stores a value. It fails with a `Refusal` if the code has the wrong length, has the mark, or is too close to a stored code, and then names the nearest one. Failing those, a typed map refuses a code as `:confusable` if some reading with no unreadable position would be explained (see below) by both it and a stored code, live or retired, and names the oldest such code. |
 | `refusal(code)` | Says why `insert` would fail, without inserting. |
 | `lookup(reading)` | Works out which entry a typed or scanned code stands for. |
 | `get(code)` | Returns a live code's value, which you can change in place. It corrects nothing. |
@@ -43,7 +70,12 @@ demo/main.stet is a longer example. Build it with `stet build demo/main.stet -o 
 | `size` | The number of live codes. |
 
 To save a map, save all of its `entries()`, including the retired ones. To load it, make a map with
-the same settings, and pass each entry to `insert` or `insert_retired`.
+the same settings, and pass each entry to `insert` or `insert_retired`. A typed map may
+refuse some of the entries of one that wasn't typed.
+
+A symbol is one Unicode code point, and nothing is normalized. **A combining accent is a symbol of
+its own,** so it joins look-alike groups that share it. If "eé" and "aá" are written with combining
+accents, e counts as a. Normalize groups, codes and readings yourself if they may have accents.
 
 ## What a lookup returns
 A reading is a *slight misreading* of a code if its wrong symbols number fewer than half the minimum
@@ -60,17 +92,27 @@ minimum distance.
 | `:unknown` | It's near no code. |
 | `:wrong_length` | It has too many or too few characters. |
 
-A reading with more wrong symbols than that can look just like a slight misreading of another code,
-and is then corrected to it. So choose a distance of more than twice the slips that you expect.
-Two swapped characters are two slips. A label that was never stored can be corrected to a stored
-one with fewer slips, if it also has unreadable positions.
+A code *explains* a slight misreading of it. In a typed map, it also explains a reading that's one
+typing slip from it, apart from look-alikes. A mark may hide any one character, even an added one.
+A reading that no typing slip explains gets the answer above. Otherwise:
+- With no unreadable position, it's `:corrected` to its code, or is `:retired`.
+- With one, a slip alone never settles the answer. It's only `:corrected` or `:retired` if the table
+  says so and no other code explains it. If not, the `:candidates` are the codes that it's near and
+  those that explain it, even if it has the wrong length.
+- A slip is reported and ranked as one wrong symbol, unless the reading fits the code as it is.
+
+A reading with more wrong symbols than are allowed for can look just like a slight misreading of
+another code, and is then corrected to it. So choose a distance of more than twice the wrong symbols
+that you expect. Unless the map is typed, a swap is two of them. A label that was never stored can
+be corrected to a stored one with fewer wrong symbols, if it also has unreadable positions.
 
 ## What's proved
 About storing codes:
 - Every two stored codes, live or retired, differ in at least the chosen number of positions.
-- A code is accepted exactly when it has the right length, has no mark, and is that far from all the
-  others. A refused code changes nothing. The refusal gives the true reason, and if it names a
-  stored code, that's the nearest one.
+- In a typed map, no two of them explain the same reading, unless it has an unreadable position.
+- A code is accepted exactly when it has the right length, has no mark, and would keep those rules.
+  A refused code changes nothing. The refusal gives the true reason, and names the nearest stored
+  code if it's too close, or else the oldest that it's confusable with.
 - Two characters count as the same just when they're in one look-alike group, or in groups that are
   linked by shared characters. So separate groups stay separate.
 - No call forgets a code or brings a retired one back, and inserting or retiring one code leaves the
@@ -81,20 +123,24 @@ About lookups:
 - A slight misreading with no unreadable position always gets its own entry, or `:retired` if its
   code is retired. So does a reading whose wrong and unreadable positions together are fewer than
   half the minimum distance.
-- Any other slight misreading gets that, or a list of candidates that has its own code. It never
-  gets another code's entry.
-- A lookup settles on a code exactly when the reading is a slight misreading of it and no other, and
-  its wrong and unreadable positions together are fewer than the minimum distance.
-- Any other reading of the right length gets a list of just the stored codes that it's near, each
+- In a typed map, so does a reading with one typing slip and no unreadable position.
+- Any other reading that a code explains gets that, or a list of candidates that has the code. It
+  never gets another code's entry.
+- A lookup settles on a code exactly when that code explains the reading and no other does. If it
+  has unreadable positions, it also has to be a slight misreading, with fewer than the minimum
+  distance in wrong and unreadable positions together.
+- Any other reading gets a list of just the stored codes that it's near or that explain it, each
   once and with its own value. The fewest wrong symbols come first, and then the oldest code. If
-  it's near none, it's `:unknown`. The counts of wrong symbols in every answer are right.
+  there are none, it's `:unknown`, or `:wrong_length` if its length is wrong. The counts of wrong
+  symbols in every answer are right.
 - A code that was never stored, but would be accepted, isn't taken for a stored one however much of
   it is unreadable, as long as the rest is read correctly.
 
 About how calls run:
 - No call panics, though one can run out of memory.
-- A search for close codes only gives up on the index in a lookup whose unreadable positions are
-  more than half the minimum distance. That doesn't limit how many codes a search compares.
+- A search for close codes or slips only gives up on the index in a lookup whose unreadable
+  positions are more than half the minimum distance. That doesn't limit how many codes a search
+  compares.
 
 The proofs cover the index too, and are checked for maps of Int values. A program that imports the
 package proves again that it can't panic with its own types, which takes some seconds at first.
@@ -102,10 +148,11 @@ The proofs assume that Stet's own lists, maps and sorts work as they say.
 
 These are only tested:
 - That the index saves work. With random codes of four shapes, a map 32 times as large may take at
-  most 4 times the work to insert, get, retire or look up a code. Other tests check that a search
-  has few codes to compare when they have fixed text anywhere, or come in up to four formats, mixed
-  or in turn. Codes that are chosen to share segments can still make a search slow.
-- The wording of messages.
+  most 4 times the work to insert, get, retire or look up a code. The same goes for filling a typed
+  map of one shape, and looking up slips in it. Other tests check that a search has few codes to
+  compare when they have fixed text anywhere, or come in up to four formats, mixed or in turn. Codes
+  that are chosen to share segments can still make a search slow.
+- The wording of messages, and which reason is given for bad settings.
 
 ## Speed
 The index splits each code into as many segments as the minimum distance. Two codes that are too
@@ -122,3 +169,9 @@ time your machine, build bench/main.stet in the same way as the demo, and give i
 The index helps less when a segment has few possible values, as with a small alphabet or a distance
 that's large for the length. Filling a large map then takes quadratic time. Trying 500,000 random
 codes of 12 digits at distance 5 took 14 s, and 20,000 of 64 bits at distance 16 took 8 s.
+
+A typed map searches the index once for each position where a slip could be, and keeps a hash of
+each code with each character dropped. With random codes of 10 characters out of 32 at distance 3,
+200,000 filled in 2 s, and a million in 12 s and 800 MB. A lookup took about 5 µs, with or without a
+slip. One that has to compare every code may do so once for each position. The time of an insert or
+a lookup grows as the square of the length, to about half a second at 10,000 characters.
