@@ -143,7 +143,7 @@ About how calls run:
   compares.
 
 The proofs cover the index too, and are checked for maps of Int values. A program that imports the
-package proves again that it can't panic with its own types, which takes some seconds at first.
+package proves again that it can't panic with its own types, which takes about a minute at first.
 The proofs assume that Stet's own lists, maps and sorts work as they say.
 
 These are only tested:
