@@ -33,8 +33,6 @@ pub proof fn own_slips_suffice(code: [Symbol], other: [Symbol], min_distance: In
   // The other way round, the drop or the swap is itself a reading that both codes explain.
   prove every at in 0..code.size {
     if explains_drop(code, other, at) { are_confusable(code, other, min_distance) }
-  } by {
-    prove is_slip_at(code.without(at), code, at)
   }
 
   prove every at in 0..code.size - 1 {

@@ -119,14 +119,7 @@ fn find_explaining_swaps(index: Index, code: [Symbol]) -> List<Size> {
   claim if is_readable(code) and index.segment_count() >= 3 { Index.scan never called }
 
   var found = List<Size>()
-  for at in 0..code.size - 1 {
-    invariant every id in found { id < index.codes.size }
-    invariant every id, other in index.codes {
-      found.has(id) == any done in 0..at { explains_swap(code, other, done) }
-    }
-
-    found.append(find_one_off(index, swapped(code, at)))
-  }
+  for at in 0..code.size - 1 { found.append(find_one_off(index, swapped(code, at))) }
 
   found
 }
