@@ -1,7 +1,10 @@
 # Notes
 
 ## Open questions about the spec
-There are none.
+- Should there be a way to add look-alikes that would bring two stored codes too close, or make them
+  confusable? Today the group is refused, since rule 1 outranks it, and the failure names the two
+  codes. Retiring one doesn't help, since it keeps its distance. The fuller a map is, the likelier
+  this is.
 
 ## Rules that must always hold
 A *typing slip* is exactly one of these, judged apart from look-alikes: two neighbors swapped, one
@@ -28,6 +31,11 @@ symbols, or, in a typed map, one that's one typing slip from it.
    positions are more than half the minimum distance.
 10. Fixed text in codes, a mix of formats or a change of format doesn't make a search go through
     most of the map, as long as each format has enough positions that vary.
+11. A group of look-alikes can be added just when it doesn't have the unreadable mark, and the
+    stored codes would still keep rule 1. The map then answers every call as if it had been made
+    with that group.
+12. Adding a group leaves every entry's spelling, value and place in the order as they were, and
+    whether it's retired. A group that's refused changes nothing.
 
 ## Other rules that a user would notice
 - An unreadable position isn't a wrong symbol. So a smudged reading may get a list of candidates,
@@ -41,7 +49,12 @@ symbols, or, in a typed map, one that's one typing slip from it.
 - A symbol is one Unicode code point, and any but the mark may be in a code. Nothing is trimmed or
   normalized, so a combining accent is a symbol of its own. A hyphen takes a position like any other
   symbol, and case matters unless the two cases are declared as look-alikes.
-- Look-alike groups that share a character become one group.
+- Look-alike groups that share a character become one group, even if one is added later.
+- Adding a group that's empty, or whose characters are all alike already, succeeds and changes
+  nothing. But the unreadable mark is refused even on its own, as it is when a map is made.
+- The mark is the first reason given for refusing a group. If several pairs of codes would clash,
+  the failure names the oldest code that a map with the group would have refused, and the code that
+  its refusal would have named.
 - A code is always reported as it was spelled when it was stored.
 - Inserting a code again is refused, at a distance of 0. It doesn't replace the value.
 - If several codes are equally near, the oldest is the one that a refusal names, and comes first
