@@ -67,6 +67,19 @@ pub data Neighbor { code: Text, distance: Size, is_retired: Bool }
 // In a typed map, the oldest stored code that a typing slip could confuse with a refused one.
 pub data Rival { code: Text, is_retired: Bool }
 
+// Why a group of look-alikes can't be added to a map.
+pub type GroupError =
+  | mark_is_look_alike
+  // Two stored codes would differ in too few positions.
+  | too_close(Clash)
+  // In a typed map, a typing slip could confuse two stored codes.
+  | confusable(Clash)
+
+// Two stored codes that a group would make too alike, and how far apart it would leave them.
+pub data Clash { older: StoredCode, newer: StoredCode, distance: Size }
+
+pub data StoredCode { code: Text, is_retired: Bool }
+
 // What a reading turned out to be. It borrows from the map.
 pub type Lookup<T: Owned> =
   // The reading is this entry's code, apart from look-alikes.
@@ -115,6 +128,24 @@ pub Refusal is Shown {
   }
 }
 
+pub GroupError is Shown {
+  fn text(self) -> Text {
+    match self {
+      :mark_is_look_alike => "{SchemeError.mark_is_look_alike}"
+      :too_close(clash) => {
+        if clash.distance == 0 { return "the group would make {clash.names()} the same" }
+        positions = clash.distance.with_noun("position", "positions")
+        "the group would make {clash.names()} differ in only {positions}"
+      }
+      :confusable(clash) => "the group would let a typing slip confuse {clash.names()}"
+    }
+  }
+}
+
+fn Clash.names(self) -> Text {
+  "{code_name(@older.code, @older.is_retired)} and {code_name(@newer.code, @newer.is_retired)}"
+}
+
 fn code_name(code: Str, is_retired: Bool) -> Text {
   if is_retired { "the retired code {code}" } else { code }
 }
@@ -144,13 +175,56 @@ pub fn CodeMap.new(
 
   claim if succeeds { result.spellings.is_empty() }
 
+  CodeMap<T>.empty(Scheme.new(length, min_distance, look_alikes, unreadable, typed))
+}
+
+fn CodeMap.empty(scheme: Scheme) -> CodeMap<T> {
   CodeMap {
-    scheme: Scheme.new(length, min_distance, look_alikes, unreadable, typed),
-    index: Index.new(length, min_distance),
+    scheme,
+    index: Index.new(scheme.length, scheme.min_distance),
     drops: Drops.new(),
     spellings: [],
     values: [],
     size: 0,
+  }
+}
+
+// Makes the characters in `group` count as the same from now on, in the stored codes as well as in
+// new ones. It fails if that would leave two stored codes too alike, and then nothing changes. It
+// takes about as long as filling the map did.
+pub fn CodeMap.add_look_alikes(edit self, group: Str) fails GroupError {
+  symbols = @scheme.symbols(group)
+  if count_unreadable(symbols) > 0 { fail :mark_is_look_alike }
+  if symbols.all(symbol => symbol == symbols[0]) { return }
+
+  CodeMap { scheme, index, drops, .. } = take @reindexed(@scheme.with_group(group))
+  @scheme = scheme
+  @index = index
+  @drops = drops
+}
+
+// Stores every code again in a new map, which checks each against the older ones. The values stay
+// here, so the codes are all retired there.
+fn CodeMap.reindexed(self, scheme: Scheme) -> CodeMap<T> fails GroupError {
+  var rebuilt = CodeMap<T>.empty(scheme)
+  for code in @spellings {
+    rebuilt.insert_retired(code) catch refusal {
+      match refusal {
+        :too_close(older) => fail :too_close(@clash(scheme, older.code, code))
+        :confusable(older) => fail :confusable(@clash(scheme, older.code, code))
+        :wrong_length(_) | :unreadable => panic("a stored code is well formed")
+      }
+    }
+  }
+
+  rebuilt
+}
+
+fn CodeMap.clash(self, scheme: Scheme, older: Str, newer: Str) -> Clash {
+  Clash {
+    older: StoredCode { code: older, is_retired: @live_id_of(older) is none },
+    newer: StoredCode { code: newer, is_retired: @live_id_of(newer) is none },
+    distance: count_wrong(scheme.symbols(newer), scheme.symbols(older)),
   }
 }
 

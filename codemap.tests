@@ -343,3 +343,155 @@ test "a typed map takes long codes" {
   expect map.refusal("{run[1..]}{rest}X") is :confusable(rival) and rival.code == "{run}{rest}"
   expect map.lookup("{rest[1..]}{run}") is :corrected(found) and found.value == 2
 }
+
+fn bolts() -> CodeMap<Text> {
+  var map = CodeMap<Text>.new(length: 6, min_distance: 3)
+  map.insert("K5B8M2", "bolts")
+  map
+}
+
+test "an added group counts in the codes that are already stored" {
+  var map = bolts()
+  expect described(map.lookup("KSB8M2")) == "corrected K5B8M2=bolts [1]"
+  expect map.get("KSB8M2") is none
+  expect described(map.lookup("KS88M2")) == "K5B8M2=bolts [2]"
+
+  map.add_look_alikes("5S")
+  expect described(map.lookup("KSB8M2")) == "exact K5B8M2=bolts [0]"
+  expect map.get("KSB8M2") == "bolts"
+  expect described(map.lookup("KS88M2")) == "corrected K5B8M2=bolts [1]"
+
+  map.add_look_alikes("8B")
+  expect described(map.lookup("KS88M2")) == "exact K5B8M2=bolts [0]"
+}
+
+test "an added group counts in new codes" {
+  var map = bolts()
+  expect map.refusal("KSB8XY") is none
+
+  map.add_look_alikes("5S")
+  expect map.insert("KSB8XY", "pins") fails :too_close(Neighbor { code: "K5B8M2", distance: 2, .. })
+  expect map.insert("KSB8M2", "pins") fails :too_close(Neighbor { code: "K5B8M2", distance: 0, .. })
+  map.insert("WSTX4N", "nuts")
+  expect described(map.lookup("W5TX4N")) == "exact WSTX4N=nuts [0]"
+}
+
+test "an added group joins the earlier ones that it shares a character with" {
+  var map = CodeMap<Int>.new(length: 6, min_distance: 3, look_alikes: ["0O"])
+  map.insert("K0DM0X", 1)
+
+  map.add_look_alikes("OQ")
+  expect described(map.lookup("KQDMQX")) == "exact K0DM0X=1 [0]"
+  expect described(map.lookup("KQQMQX")) == "corrected K0DM0X=1 [1]"
+
+  map.add_look_alikes("DQ")
+  expect described(map.lookup(each("KQQMQX", "KD0MOX"))) == "exact K0DM0X=1 [0]"
+}
+
+test "adding a group keeps each entry, and counts in retired codes and in retiring" {
+  var map = bolts()
+  map.insert("W7TX4N", "nuts")
+  _ = map.retire("K5B8M2")
+
+  map.add_look_alikes("5S")
+  map.add_look_alikes("8B")
+  expect described(map.lookup("KS8BM2")) == "retired K5B8M2"
+  expect map.entries().map(entry => entry.code) == ["K5B8M2", "W7TX4N"]
+  expect map.entries()[0].value is none and map.entries()[1].value == "nuts" and map.size == 1
+
+  map.add_look_alikes("7T")
+  expect map.retire("WT7X4N") == "nuts"
+}
+
+test "an added group counts in typing slips" {
+  var map = typed_map(["512346"])
+  expect map.lookup("S1246") is :wrong_length(_) and map.refusal("S23467") is none
+
+  map.add_look_alikes("5S")
+  expect described(map.lookup(each("S1246", "1S2346", "S123466"))) == "corrected 512346=1 [1]"
+  expect map.insert("S23467", 2) fails :confusable(Rival { code: "512346", is_retired: false })
+}
+
+fn group_problem<T: Owned>(edit map: CodeMap<T>, group: Str) -> Text? {
+  map.add_look_alikes(group) catch problem { return "{problem}" }
+  none
+}
+
+test "a group with the mark is refused, and one that adds nothing is accepted" {
+  var map = bolts()
+  expect map.add_look_alikes(each("5S?", "?")) fails :mark_is_look_alike
+  expect group_problem(edit map, "5S?") == settings_problem(3, ["5S?"])
+  for group in ["", "5", "SS"] { map.add_look_alikes(group) }
+  expect described(map.lookup("KSB8M2")) == "corrected K5B8M2=bolts [1]"
+
+  map.add_look_alikes("5S")
+  map.add_look_alikes("S5")
+  expect described(map.lookup("KSB8M2")) == "exact K5B8M2=bolts [0]"
+}
+
+test "an added group can't have the map's own mark, but may have a question mark" {
+  var map = CodeMap<Int>.new(length: 3, min_distance: 3, unreadable: '_')
+  map.insert("A7?", 1)
+  expect map.add_look_alikes("-_") fails :mark_is_look_alike
+  map.add_look_alikes("7?")
+  expect described(map.lookup("A?7")) == "exact A7?=1 [0]"
+}
+
+test "a group that would bring two codes too close is refused, and changes nothing" {
+  var map = bolts()
+  map.insert("KSB8XY", "nuts")
+  expect map.add_look_alikes("5S") fails :too_close(Clash {
+    older: StoredCode { code: "K5B8M2", is_retired: false },
+    newer: StoredCode { code: "KSB8XY", is_retired: false },
+    distance: 2,
+  })
+
+  expect described(map.lookup("KSB8M2")) == "corrected K5B8M2=bolts [1]"
+  expect map.get("K5B8XY") is none and map.get("KSB8XY") == "nuts" and map.size == 2
+
+  // Nothing of the refused group comes in with a later one.
+  map.add_look_alikes("5Z")
+  expect map.get("KZB8M2") == "bolts" and map.get("KSB8M2") is none
+}
+
+test "a group is refused if the earlier groups that it joins would bring two codes too close" {
+  var map = CodeMap<Int>.new(length: 3, min_distance: 3, look_alikes: ["0O", "DQ"])
+  map.insert("0AA", 1)
+  map.insert("DBB", 2)
+  expect map.add_look_alikes("OQ") fails :too_close(Clash { distance: 2, .. })
+}
+
+test "retired codes stop a group too, and the failure says which they are" {
+  var map = parts()
+  expect group_problem(edit map, "AB") == "the group would make AAAAAA and AAABBB the same"
+  _ = map.retire("AAABBB")
+  expect group_problem(edit map, "AB")
+    == "the group would make AAAAAA and the retired code AAABBB the same"
+
+  var spent = bolts()
+  _ = spent.retire("K5B8M2")
+  spent.insert_retired("KSB8XY")
+  expect group_problem(edit spent, "5S")
+    == "the group would make the retired code K5B8M2 and the retired code KSB8XY differ in only 2 positions"
+}
+
+test "a typed map refuses a group that would let a slip confuse two codes" {
+  var map = typed_map(["512346", "S23467"])
+  expect map.add_look_alikes("5S") fails :confusable(Clash { distance: 5, .. })
+  expect group_problem(edit map, "5S")
+    == "the group would let a typing slip confuse 512346 and S23467"
+  expect described(map.lookup("52346")) == "corrected 512346=1 [1]"
+  expect described(map.lookup("S2346")) == "corrected S23467=2 [1]"
+
+  var untyped = CodeMap<Int>.new(length: 6, min_distance: 3)
+  untyped.insert("512346", 1)
+  untyped.insert("S23467", 2)
+  expect untyped.add_look_alikes("5S") succeeds
+}
+
+test "of several clashes, the one that's named is the first that storing the codes would meet" {
+  var map = CodeMap<Int>.new(length: 3, min_distance: 3)
+  for code in ["5AA", "B5B", "CSC", "SDD"] { map.insert(code, 0) }
+  expect group_problem(edit map, "5S")
+    == "the group would make B5B and CSC differ in only 2 positions"
+}

@@ -24,7 +24,8 @@ pub fn LookAlikes.new(groups: [Str]) -> LookAlikes {
 // A character that's in no group is its own leader.
 pub fn LookAlikes.leader(self, character: Char) -> Char { @leaders.get(character) else character }
 
-fn LookAlikes.join_all(edit self, group: [Char]) {
+// Adds a group, which joins any earlier ones that it shares a character with.
+pub fn LookAlikes.join_all(edit self, group: [Char]) {
   claim @unites(group) and @extends(old self)
   claim every loner: Char {
     if (old self).is_alone(loner) and not group.has(loner) { @is_alone(loner) }

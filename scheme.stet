@@ -45,6 +45,13 @@ pub fn Scheme.new(
   Scheme { length, min_distance, is_typed, look_alikes: LookAlikes.new(groups), unreadable_mark }
 }
 
+// Returns the same settings with one more group of look-alikes, which mustn't have the mark.
+pub fn Scheme.with_group(self, group: Str) -> Scheme {
+  var widened = self
+  widened.look_alikes.join_all(group.char_list())
+  widened
+}
+
 // Returns a symbol for each character of the text. Look-alikes get the same one.
 pub fn Scheme.symbols(self, text: Str) -> List<Symbol> {
   claim result == @symbols_of(text)
