@@ -1,18 +1,35 @@
 // Compares the package with a plain list of texts, written from SPEC.md and NOTES.md alone.
-import codemap { CodeMap, Lookup, Refusal }
+import codemap { CodeMap, GroupError, Lookup, Refusal }
 import random
 
-// The characters 0, O and o look alike, and ? marks an unreadable position.
+// The characters 0, O and o look alike from the start, and ? marks an unreadable position.
 const characters = ["A", "B", "C", "0", "O", "o", "Ł"]
 const look_alikes: List<Str> = ["0O", "oO"]
 
 data Stored { code: Text, value: Int? }
-data Model { length: Size, min_distance: Size, is_typed: Bool, stored: List<Stored> = [] }
 
-fn plain(text: Str) -> List<Char> { text.replace("O", "0").replace("o", "0").char_list() }
+// Each of the `groups` has all the characters that are alike, so none is in two of them.
+data Model {
+  length: Size,
+  min_distance: Size,
+  is_typed: Bool,
+  groups: List<Text> = ["0Oo"],
+  stored: List<Stored> = [],
+}
 
-fn wrong_symbols(reading: Str, code: Str) -> Int {
-  (seen, actual) = (plain(reading), plain(code))
+// Writes each look-alike as the first character of its group.
+fn Model.plain(self, text: Str) -> List<Char> {
+  text.char_list().map(character => {
+    for group in @groups {
+      if group.char_list().has(character) { return group.char_list()[0] }
+    }
+
+    character
+  })
+}
+
+fn Model.wrong_symbols(self, reading: Str, code: Str) -> Int {
+  (seen, actual) = (@plain(reading), @plain(code))
   var wrong = 0
   for at, character in seen {
     if character != '?' and character != actual[at] { wrong += 1 }
@@ -21,13 +38,14 @@ fn wrong_symbols(reading: Str, code: Str) -> Int {
   wrong
 }
 
-// Every text that one typing slip can make of the code, with each look-alike written as 0.
-fn slips_of(code: Str) -> List<Text> {
-  parts = plain(code).map(character => "{character}")
+// Every text that one typing slip can make of the code, with its look-alikes written plainly.
+fn Model.slips_of(self, code: Str) -> List<Text> {
+  parts = @plain(code).map(character => "{character}")
+  additions = @plain("ABC0Ł")
   var slips = List<Text>()
   for at in 0..=parts.size {
     (before, after) = (parts[..at].join(""), parts[at..])
-    for added in ["A", "B", "C", "0", "Ł"] { slips.push("{before}{added}{after.join("")}") }
+    for added in additions { slips.push("{before}{added}{after.join("")}") }
     if after.size >= 1 { slips.push("{before}{after[1..].join("")}") }
     if after.size >= 2 and after[0] != after[1] {
       slips.push("{before}{after[1]}{after[0]}{after[2..].join("")}")
@@ -37,26 +55,26 @@ fn slips_of(code: Str) -> List<Text> {
   slips
 }
 
-fn fits(reading: Str, text: Str) -> Bool {
-  reading.char_count() == text.char_count() and wrong_symbols(reading, text) == 0
+fn Model.fits(self, reading: Str, text: Str) -> Bool {
+  reading.char_count() == text.char_count() and @wrong_symbols(reading, text) == 0
 }
 
 fn Model.is_slip(self, reading: Str, code: Str) -> Bool {
-  @is_typed and slips_of(code).any(slip => fits(reading, slip))
+  @is_typed and @slips_of(code).any(slip => @fits(reading, slip))
 }
 
 fn Model.is_slight(self, reading: Str, code: Str) -> Bool {
-  reading.char_count() == @length and 2 * wrong_symbols(reading, code) < @min_distance
+  reading.char_count() == @length and 2 * @wrong_symbols(reading, code) < @min_distance
 }
 
 fn Model.is_within_reach(self, reading: Str, code: Str) -> Bool {
   reading.char_count() == @length
-    and wrong_symbols(reading, code) + reading.count("?") < @min_distance
+    and @wrong_symbols(reading, code) + reading.count("?") < @min_distance
 }
 
 // The codes are the minimum distance apart, so no reading is a slight misreading of both.
 fn Model.share_a_reading(self, a: Str, b: Str) -> Bool {
-  (slips_of_a, slips_of_b) = (slips_of(a), slips_of(b))
+  (slips_of_a, slips_of_b) = (@slips_of(a), @slips_of(b))
   Set.of(slips_of_a).has_any(Set.of(slips_of_b))
     or slips_of_a.any(slip => @is_slight(slip, b))
     or slips_of_b.any(slip => @is_slight(slip, a))
@@ -66,7 +84,7 @@ fn Model.refusal(self, code: Str) -> Text? {
   if code.char_count() != @length { return "wrong length" }
   if code.has('?') { return "unreadable" }
   for distance in 0..@min_distance {
-    if @stored.first_where(other => wrong_symbols(code, other.code) == distance) is some(other) {
+    if @stored.first_where(other => @wrong_symbols(code, other.code) == distance) is some(other) {
       return "{distance} from {other.code}, retired: {other.value is none}"
     }
   }
@@ -77,19 +95,19 @@ fn Model.refusal(self, code: Str) -> Text? {
 }
 
 fn Model.position(self, code: Str) -> Int? {
-  @stored.find_where(other => plain(other.code) == plain(code))
+  @stored.find_where(other => @plain(other.code) == @plain(code))
 }
 
 fn Model.lookup(self, reading: Str) -> Text {
   slipped = @stored.filter(other => @is_slip(reading, other.code))
   if reading.char_count() != @length and slipped.is_empty() { return "wrong length" }
-  if not reading.has('?') and slipped is [only] { return settled(reading, only, 1) }
+  if not reading.has('?') and slipped is [only] { return @settled(reading, only, 1) }
 
   likely = @stored.filter(other => @is_slight(reading, other.code))
   if likely is [only]
       and @is_within_reach(reading, only.code)
       and (slipped.is_empty() or slipped == likely) {
-    return settled(reading, only, reported_wrong(reading, only, slipped))
+    return @settled(reading, only, @reported_wrong(reading, only, slipped))
   }
 
   remaining = @stored.filter(
@@ -98,7 +116,7 @@ fn Model.lookup(self, reading: Str) -> Text {
   var lines = List<Text>()
   for wrong in 0..=@length {
     for other in remaining {
-      if reported_wrong(reading, other, slipped) == wrong {
+      if @reported_wrong(reading, other, slipped) == wrong {
         lines.push(line(other.code, other.value, wrong))
       }
     }
@@ -107,15 +125,42 @@ fn Model.lookup(self, reading: Str) -> Text {
   if lines.is_empty() { "unknown" } else { "one of {lines}" }
 }
 
-fn reported_wrong(reading: Str, stored: Stored, slipped: [Stored]) -> Int {
-  if slipped.has(stored) and not fits(reading, stored.code) { return 1 }
-  wrong_symbols(reading, stored.code)
+fn Model.reported_wrong(self, reading: Str, stored: Stored, slipped: [Stored]) -> Int {
+  if slipped.has(stored) and not @fits(reading, stored.code) { return 1 }
+  @wrong_symbols(reading, stored.code)
 }
 
-fn settled(reading: Str, only: Stored, wrong: Int) -> Text {
+fn Model.settled(self, reading: Str, only: Stored, wrong: Int) -> Text {
   if only.value is none { return "retired {only.code}" }
-  kind = if plain(reading) == plain(only.code) { "exact" } else { "corrected" }
+  kind = if @plain(reading) == @plain(only.code) { "exact" } else { "corrected" }
   "{kind} {line(only.code, only.value, wrong)}"
+}
+
+// Becomes the model that was made with this group too, unless that one would refuse a stored code.
+// Returns the reason, if there is one.
+fn Model.add_look_alikes(edit self, group: Str) -> Text? {
+  if group.has('?') { return "mark" }
+
+  var joined = "{group}", groups = List<Text>()
+  for other in @groups {
+    if other.chars.any(each => group.char_list().has(each)) {
+      joined.add(other)
+    } else {
+      groups.push(other)
+    }
+  }
+
+  var remade = Model { ..self, groups: groups + [joined], stored: [] }
+  for each in @stored {
+    if remade.refusal(each.code) is some(reason) {
+      return "{each.code}, retired: {each.value is none}, would be {reason}"
+    }
+
+    remade.stored.push(each)
+  }
+
+  self = remade
+  none
 }
 
 fn line(code: Str, value: Int?, wrong: Int) -> Text {
@@ -140,6 +185,17 @@ fn refusal_text(refusal: Refusal) -> Text {
     :too_close(other) => "{other.distance} from {other.code}, retired: {other.is_retired}"
     :confusable(other) => "confusable with {other.code}, retired: {other.is_retired}"
   }
+}
+
+fn problem_text(problem: GroupError) -> Text {
+  (clash, relation) = match problem {
+    :mark_is_look_alike => return "mark"
+    :too_close(clash) => (clash, "{clash.distance} from")
+    :confusable(clash) => (clash, "confusable with")
+  }
+
+  older = "{clash.older.code}, retired: {clash.older.is_retired}"
+  "{clash.newer.code}, retired: {clash.newer.is_retired}, would be {relation} {older}"
 }
 
 // Most texts are a stored code with some damage, since a random one is seldom near anything.
@@ -203,9 +259,27 @@ test "a typed map agrees with a plain list" (length: TypedLength, seed: u64) {
   compare(edit rng, Model { length, min_distance, is_typed: true })
 }
 
-fn compare(edit rng: random.Rng, take model: Model) {
+// Groups leave fewer distinct characters, so these runs are in addition to the ones above.
+test "a map that gains look-alikes agrees with a plain list" (length: TypedLength, seed: u64) {
+  var rng = random.new(seed)
+  is_typed = rng.below(2) == 0
+  min_distance = if is_typed { 3 + rng.below(length - 2) } else { 1 + rng.below(length) }
+  compare(edit rng, Model { length, min_distance, is_typed }, adds_groups: true)
+}
+
+fn draw_group(edit rng: random.Rng) -> Text {
+  group = List.filled_by(rng.below(4), _ => characters[rng.below(characters.size)]).join("")
+  if rng.below(10) == 0 { "{group}?" } else { group }
+}
+
+fn compare(edit rng: random.Rng, take model: Model, adds_groups: Bool = false) {
   var map = CodeMap<Int>.new(model.length, model.min_distance, look_alikes, typed: model.is_typed)
   for step in 0..60 {
+    if adds_groups and rng.below(8) == 0 {
+      group = draw_group(edit rng)
+      expect add_group(edit map, group) == model.add_look_alikes(group)
+    }
+
     text = draw_text(edit rng, model)
     position = model.position(text)
     live_value = if position is some(at) { model.stored[at].value } else { none }
@@ -241,5 +315,11 @@ fn store(edit map: CodeMap<Int>, code: Str, value: Int?) -> Text? {
     return refusal_text(refusal)
   }
 
+  none
+}
+
+// Returns the reason that the group was refused, if it was.
+fn add_group(edit map: CodeMap<Int>, group: Str) -> Text? {
+  map.add_look_alikes(group) catch problem { return problem_text(problem) }
   none
 }
