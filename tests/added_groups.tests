@@ -1,0 +1,64 @@
+// Adds a group to small maps, and compares each with a map that was made with that group, on every
+// possible code and reading.
+import codemap { CodeMap }
+import random
+
+const length = 4
+
+fn all_texts(characters: Str, size: Size) -> List<Text> {
+  var texts: List<Text> = [""]
+  for _ in 0..size {
+    texts = texts.flat_map(start => characters.char_list().map(last => "{start}{last}"))
+  }
+
+  texts
+}
+
+// Has up to four codes, of which the second is retired.
+fn sparse_map(typed: Bool, seed: Int) -> CodeMap<Int> {
+  var map = CodeMap<Int>.new(length, 3, typed: typed), rng = random.new(u64(seed))
+  codes = all_texts("ABCD", length)
+  for number in 0..4 {
+    code = codes[rng.below(codes.size)]
+    {
+      if number == 1 { map.insert_retired(code) } else { map.insert(code, number) }
+    } catch _ {}
+  }
+
+  map
+}
+
+// Loads the entries into a map that's made with these groups.
+fn reloaded(map: CodeMap<Int>, groups: [Str], typed: Bool) -> CodeMap<Int> {
+  var loaded = CodeMap<Int>.new(length, 3, groups, typed: typed)
+  for entry in map.entries() {
+    match entry.value {
+      some(value) => loaded.insert(entry.code, value)
+      none => loaded.insert_retired(entry.code)
+    }
+  }
+
+  loaded
+}
+
+test "a map answers as if it had been made with an added group, or as before if that's refused" {
+  typed = each(false, true)
+  var map = sparse_map(typed, seed: each(0..40))
+  var expected = reloaded(map, [], typed)
+  if reloaded(map, ["BA"], typed) fails :too_close(_) {
+    expect map.add_look_alikes("BA") fails :too_close(_)
+  } else if reloaded(map, ["BA"], typed) fails :confusable(_) {
+    expect map.add_look_alikes("BA") fails :confusable(_)
+  } else {
+    expected = reloaded(map, ["BA"], typed)
+    map.add_look_alikes("BA")
+  }
+
+  expect map.entries() == expected.entries() and map.size == expected.size
+  for size in length - 1..=length + 1 {
+    for text in all_texts("ABCD?", size) {
+      expect map.lookup(text) == expected.lookup(text)
+      expect map.refusal(text) == expected.refusal(text) and map.get(text) == expected.get(text)
+    }
+  }
+}
