@@ -94,10 +94,28 @@ fn measure(pattern: Str, min_distance: Size, count: Size, typed: Bool) {
     Console.print("  {positions} {name}: {time_lookups(map, readings)}")
   }
 
-  if not typed { return }
-  for slip in Slip.all {
-    readings = codes.map(code => mistyped(edit rng, code, slip))
-    Console.print("  1 {slip.name}: {time_lookups(map, readings)}")
+  if typed {
+    for slip in Slip.all {
+      readings = codes.map(code => mistyped(edit rng, code, slip))
+      Console.print("  1 {slip.name}: {time_lookups(map, readings)}")
+    }
+  }
+
+  measure_added_group(edit map)
+}
+
+// No code has an O, so this group can't bring two of them together.
+fn measure_added_group(edit map: CodeMap<Int>) {
+  start = Clock.monotonic()
+  map.add_look_alikes("O0")
+  Console.print("  adding O0: {Clock.monotonic() - start}")
+
+  readings = map.entries().map(entry => entry.code.replace("0", "O"))
+  Console.print("  exact, with O for 0: {time_lookups(map, readings.first_items(500))}")
+  for number, reading in readings {
+    if not (map.lookup(reading) is :exact(entry) and entry.value == number) {
+      panic("a reading with a look-alike isn't exact")
+    }
   }
 }
 

@@ -65,6 +65,23 @@ fn run_typed(count: Size, call: TypedCall?) {
   }
 }
 
+// Fills a typed map with `count` codes. It may then add a group, and may look up many of the codes,
+// with the new look-alike if there is one.
+fn run_with_group(count: Size, adds_group: Bool, looks_up: Bool) {
+  (pattern, min_distance) = typed_shapes[0]
+  var rng = random.new(1), map = CodeMap<Int>.new(pattern.size, min_distance, typed: true)
+  while map.size < count {
+    map.insert(random_code(edit rng, pattern), map.size) catch _ {}
+  }
+
+  if adds_group { map.add_look_alikes("O0") }
+  readings = map.entries().map(entry => entry.code.replace("0", if adds_group { "O" } else { "0" }))
+  for step in 0..calls_per_run {
+    number = step * count / calls_per_run
+    expect not looks_up or (map.lookup(readings[number]) is :exact(entry) and entry.value == number)
+  }
+}
+
 // Fills a map with `count` codes, whose format changes halfway.
 fn fill_in_two_formats(count: Size) {
   var rng = random.new(1), map = CodeMap<Int>.new(length: 22, min_distance: 3)
@@ -84,3 +101,7 @@ test "each call whose work is counted gives the right answer" {
 }
 
 test "so does each call on a typed map" { run_typed(calls_per_run, each(TypedCall.all)) }
+
+test "so does each lookup, before and after a group is added" {
+  run_with_group(calls_per_run, each(false, true), looks_up: true)
+}

@@ -1,5 +1,6 @@
 #!/bin/sh
-# Runs the benchmark on large maps. It panics if any reading loses its entry.
+# Runs the benchmark on large maps. It panics if any reading loses its entry, or if a code isn't
+# exact when it's typed with a look-alike that was added to the full map.
 set -e
 work=$(mktemp -d)
 trap 'rm -rf "$work"' EXIT

@@ -8,6 +8,7 @@ import sys
 
 SMALL, LARGE = 300, 9600  # Neither is just below a power of two, where an insert is slow.
 MAX_GROWTH = 4            # A scan's work would grow about 32 times.
+MAX_GROUP_COST = 1.25
 
 
 def work_of(line):
@@ -52,3 +53,15 @@ times = after / before / 32
 print(f"filling in two formats, per code: {times:.1f} times the work")
 if times > MAX_GROWTH:
     sys.exit(f"work grew more than {MAX_GROWTH} times after a change of format")
+
+# Adding a group may take about as long as filling the map did, and mustn't slow down a lookup.
+filled, looked_up, added, added_and_looked_up = work_of(
+    f"run_with_group({LARGE}, each(false, true), each(false, true))"
+).values()
+for name, times in [
+    ("adding a group, against filling", (added - filled) / filled),
+    ("a lookup after adding a group", (added_and_looked_up - added) / (looked_up - filled)),
+]:
+    print(f"{name}: {times:.2f} times the work")
+    if times > MAX_GROUP_COST:
+        sys.exit(f"{name}: more than {MAX_GROUP_COST} times the work")
