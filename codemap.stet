@@ -52,6 +52,9 @@ pub type CodeMap<T: Owned> {
   // No code is ever forgotten or brought back. `get` lends only a live code's value.
   claim every pub method except [get] { @remembers(old self) }
 
+  // The settings only change when a group of look-alikes is added.
+  claim every pub method except [get, add_look_alikes] { identical(@scheme, old @scheme) }
+
   // Only a lookup ever scans all the codes.
   claim every pub method except [get, lookup] { Index.scan never called }
 
@@ -193,21 +196,50 @@ fn CodeMap.empty(scheme: Scheme) -> CodeMap<T> {
 // new ones. It fails if that would leave two stored codes too alike, and then nothing changes. It
 // takes about as long as filling the map did.
 pub fn CodeMap.add_look_alikes(edit self, group: Str) fails GroupError {
+  claim succeeds == (not @scheme.has_mark_in(group) and (old self).has_room_for_group(group))
+  claim if succeeds { @scheme.adds_to(old @scheme, group) } else { identical(self, old self) }
+  claim @spellings == old @spellings and identical(@values, old @values) and @size == old @size
+  claim if (old @scheme).is_united(group) { identical(self, old self) }
+  claim if fails problem {
+    if @scheme.has_mark_in(group) {
+      problem is :mark_is_look_alike
+    } else {
+      @is_clash(problem, group)
+    }
+  }
+
   symbols = @scheme.symbols(group)
   if count_unreadable(symbols) > 0 { fail :mark_is_look_alike }
-  if symbols.all(symbol => symbol == symbols[0]) { return }
+  if symbols.all(symbol => symbol == symbols[0]) {
+    prove @scheme.is_united(group)
+    prove every id, code in @spellings { @scheme.symbols_with(group, code) == @index.codes[id] }
+    return
+  }
 
-  CodeMap { scheme, index, drops, .. } = take @reindexed(@scheme.with_group(group))
+  CodeMap { scheme, index, drops, .. } = take @reindexed(group)
   @scheme = scheme
   @index = index
   @drops = drops
 }
 
-// Stores every code again in a new map, which checks each against the older ones. The values stay
-// here, so the codes are all retired there.
-fn CodeMap.reindexed(self, scheme: Scheme) -> CodeMap<T> fails GroupError {
+// Stores every code again in a new map that has the group, which checks each against the older
+// ones. The values stay here, so the codes are all retired there.
+fn CodeMap.reindexed(self, group: Str) -> CodeMap<T> fails GroupError {
+  claim succeeds == @has_room_for_group(group)
+  claim if succeeds {
+    result.scheme.adds_to(@scheme, group) and result.spellings == @spellings
+  }
+
+  claim if fails problem { @is_clash(problem, group) }
+  claim Index.scan never called
+
+  scheme = @scheme.with_group(group)
   var rebuilt = CodeMap<T>.empty(scheme)
-  for code in @spellings {
+  for id, code in @spellings {
+    invariant identical(rebuilt.scheme, scheme) and rebuilt.spellings == @spellings[..id]
+
+    prove scheme.symbols_of(code).size == @index.codes[id].size
+    prove is_readable(scheme.symbols_of(code))
     rebuilt.insert_retired(code) catch refusal {
       match refusal {
         :too_close(older) => fail :too_close(@clash(scheme, older.code, code))
@@ -221,6 +253,8 @@ fn CodeMap.reindexed(self, scheme: Scheme) -> CodeMap<T> fails GroupError {
 }
 
 fn CodeMap.clash(self, scheme: Scheme, older: Str, newer: Str) -> Clash {
+  proved require characters_of(older).size == characters_of(newer).size
+
   Clash {
     older: StoredCode { code: older, is_retired: @live_id_of(older) is none },
     newer: StoredCode { code: newer, is_retired: @live_id_of(newer) is none },
@@ -639,6 +673,46 @@ spec fn CodeMap.is_nearest(self, text: Str, id: Int) -> Bool {
     and every older in 0..id { @wrong_for(text, id) < @wrong_for(text, older) }
 }
 
+// With the group added, the stored codes would still be far enough apart, and not confusable.
+pub spec fn CodeMap.has_room_for_group(self, group: Str) -> Bool {
+  every newer in 0..@spellings.size {
+    every older in 0..newer { @could_coexist(group, @spellings[older], @spellings[newer]) }
+  }
+}
+
+spec fn CodeMap.could_coexist(self, group: Str, older: Str, newer: Str) -> Bool {
+  (a, b) = (@scheme.symbols_with(group, newer), @scheme.symbols_with(group, older))
+  wrong_symbols(a, b) >= @scheme.min_distance
+    and not (@scheme.is_typed and are_confusable(a, b, @scheme.min_distance))
+}
+
+// The failure names two stored codes that the group would make too alike, and says how.
+pub spec fn CodeMap.is_clash(self, problem: GroupError, group: Str) -> Bool {
+  match problem {
+    :mark_is_look_alike => false
+    :too_close(clash) => @has_pair(clash, group) and clash.distance < @scheme.min_distance
+    :confusable(clash) => @has_pair(clash, group) and clash.distance >= @scheme.min_distance
+  }
+}
+
+spec fn CodeMap.has_pair(self, clash: Clash, group: Str) -> Bool {
+  (older, newer) = (clash.older, clash.newer)
+  not @could_coexist(group, older.code, newer.code)
+    and clash.distance == wrong_symbols(
+      @scheme.symbols_with(group, newer.code),
+      @scheme.symbols_with(group, older.code),
+    )
+    and any later in 0..@spellings.size {
+      @is_stored_at(newer, later) and any earlier in 0..later { @is_stored_at(older, earlier) }
+    }
+}
+
+spec fn CodeMap.is_stored_at(self, stored: StoredCode, id: Int) -> Bool {
+  0 <= id < @spellings.size
+    and stored.code == @spellings[id]
+    and stored.is_retired == (@values[id] is none)
+}
+
 // This map is the earlier one with one more code.
 pub spec fn CodeMap.adds_to(self, before: CodeMap<T>, code: Str, value: T?) -> Bool {
   identical(@scheme, before.scheme)
@@ -660,7 +734,7 @@ pub spec fn CodeMap.replaces_value(self, before: CodeMap<T>, code: Str, value: T
 
 // This map has all the codes that the earlier one had, and those that were retired still are.
 pub spec fn CodeMap.remembers(self, before: CodeMap<T>) -> Bool {
-  identical(@scheme, before.scheme)
+  @scheme.keeps_format(before.scheme)
     and before.spellings.is_prefix_of(@spellings)
     and every id, value in before.values {
       if value is none { @values[id] is none }

@@ -27,6 +27,10 @@ pub fn LookAlikes.leader(self, character: Char) -> Char { @leaders.get(character
 // Adds a group, which joins any earlier ones that it shares a character with.
 pub fn LookAlikes.join_all(edit self, group: [Char]) {
   claim @unites(group) and @extends(old self)
+  claim every character: Char {
+    @leader(character) == (old self).leader_with(group, character)
+  }
+
   claim every loner: Char {
     if (old self).is_alone(loner) and not group.has(loner) { @is_alone(loner) }
   }
@@ -35,7 +39,11 @@ pub fn LookAlikes.join_all(edit self, group: [Char]) {
     if (old self).separates(side) and not straddles(group, side) { @separates(side) }
   }
 
-  for character in group { @join(group[0], character) }
+  for at, character in group {
+    invariant every other: Char { @leader(other) == (old self).leader_with(group[..at], other) }
+
+    @join(group[0], character)
+  }
 }
 
 // Moves the second character's whole group into the first one's.
@@ -77,7 +85,26 @@ pub spec fn is_undeclared(groups: [Str], character: Char) -> Bool {
   every group in groups { not characters_of(group).has(character) }
 }
 
-spec fn LookAlikes.unites(self, group: [Char]) -> Bool {
+// Two characters are alike just if they were before, or if each was like one in the group.
+pub spec fn LookAlikes.adds_to(self, before: LookAlikes, group: [Char]) -> Bool {
+  every a: Char {
+    every b: Char {
+      @are_alike(a, b)
+        == (before.are_alike(a, b) or (before.links(group, a) and before.links(group, b)))
+    }
+  }
+}
+
+// The leader that a character would have if the group were added.
+pub spec fn LookAlikes.leader_with(self, group: [Char], character: Char) -> Char {
+  @leader(if @links(group, character) { group[0] } else { character })
+}
+
+spec fn LookAlikes.links(self, group: [Char], character: Char) -> Bool {
+  any member in group { @are_alike(member, character) }
+}
+
+pub spec fn LookAlikes.unites(self, group: [Char]) -> Bool {
   every character in group { @are_alike(group[0], character) }
 }
 

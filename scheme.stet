@@ -47,6 +47,9 @@ pub fn Scheme.new(
 
 // Returns the same settings with one more group of look-alikes, which mustn't have the mark.
 pub fn Scheme.with_group(self, group: Str) -> Scheme {
+  claim result.adds_to(self, group)
+  claim every text: Text { result.symbols_of(text) == @symbols_with(group, text) }
+
   var widened = self
   widened.look_alikes.join_all(group.char_list())
   widened
@@ -95,6 +98,16 @@ pub spec fn Scheme.symbols_of(self, text: Str) -> [Symbol] {
   characters_of(text).map(character => @symbol(character))
 }
 
+// The symbols that a text would have if the group were added.
+pub spec fn Scheme.symbols_with(self, group: Str, text: Str) -> [Symbol] {
+  characters_of(text).map(character => @symbol_with(group, character))
+}
+
+spec fn Scheme.symbol_with(self, group: Str, character: Char) -> Symbol {
+  if character == @unreadable_mark { return unreadable }
+  u32(@look_alikes.leader_with(characters_of(group), character))
+}
+
 pub spec fn Scheme.has_settings(
   self,
   length: Int,
@@ -108,4 +121,24 @@ pub spec fn Scheme.has_settings(
     and @look_alikes.follows(groups)
     and @unreadable_mark == mark
     and @is_typed == is_typed
+}
+
+// These are the earlier settings, with one more group of look-alikes.
+pub spec fn Scheme.adds_to(self, before: Scheme, group: Str) -> Bool {
+  @keeps_format(before) and @look_alikes.adds_to(before.look_alikes, characters_of(group))
+}
+
+// The settings are the same, apart from look-alikes.
+pub spec fn Scheme.keeps_format(self, before: Scheme) -> Bool {
+  @length == before.length
+    and @min_distance == before.min_distance
+    and @unreadable_mark == before.unreadable_mark
+    and @is_typed == before.is_typed
+}
+
+// The group's characters are all alike already.
+pub spec fn Scheme.is_united(self, group: Str) -> Bool { @look_alikes.unites(characters_of(group)) }
+
+pub spec fn Scheme.has_mark_in(self, text: Str) -> Bool {
+  characters_of(text).has(@unreadable_mark)
 }
