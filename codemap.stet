@@ -8,8 +8,8 @@ part laws
 must not panic
 
 import ./distance {
-  Symbol, count_unreadable, count_wrong, is_readable, triangle_inequality, unreadable_symbols,
-  wrong_symbols,
+  Symbol, count_unreadable, count_wrong, is_readable, no_more_wrong, triangle_inequality,
+  unreadable_symbols, wrong_symbols,
 }
 import ./drops { Drops }
 import ./index { Index, is_increasing }
@@ -197,8 +197,7 @@ fn CodeMap.empty(scheme: Scheme) -> CodeMap<T> {
 // takes about as long as filling the map did.
 pub fn CodeMap.add_look_alikes(edit self, group: Str) fails GroupError {
   claim succeeds == (not @scheme.has_mark_in(group) and (old self).has_room_for_group(group))
-  claim if succeeds { @scheme.adds_to(old @scheme, group) } else { identical(self, old self) }
-  claim @spellings == old @spellings and identical(@values, old @values) and @size == old @size
+  claim if succeeds { @adds_group_to(old self, group) } else { identical(self, old self) }
   claim if (old @scheme).is_united(group) { identical(self, old self) }
   claim if fails problem {
     if @scheme.has_mark_in(group) {
@@ -718,6 +717,14 @@ pub spec fn CodeMap.adds_to(self, before: CodeMap<T>, code: Str, value: T?) -> B
   identical(@scheme, before.scheme)
     and @spellings == before.spellings + [code]
     and identical(@values, before.values + [value])
+}
+
+// This map is the earlier one with one more group of look-alikes, and the very same entries.
+pub spec fn CodeMap.adds_group_to(self, before: CodeMap<T>, group: Str) -> Bool {
+  @scheme.adds_to(before.scheme, group)
+    and @spellings == before.spellings
+    and identical(@values, before.values)
+    and @size == before.size
 }
 
 // This map is the earlier one, except that if the code is live, it has this value.

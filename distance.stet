@@ -55,3 +55,18 @@ pub proof fn triangle_inequality(reading: [Symbol], a: [Symbol], b: [Symbol]) {
   claim wrong_symbols(a, b)
     <= wrong_symbols(reading, a) + wrong_symbols(reading, b) + unreadable_symbols(reading)
 }
+
+// If the second reading is only wrong where the first is, it has no more wrong symbols.
+pub proof fn no_more_wrong(
+  reading: [Symbol],
+  code: [Symbol],
+  new_reading: [Symbol],
+  new_code: [Symbol],
+  end: Int,
+) {
+  require every at in 0..end {
+    if is_wrong_at(new_reading, new_code, at) { is_wrong_at(reading, code, at) }
+  }
+
+  claim wrong_before(new_reading, new_code, end) <= wrong_before(reading, code, end)
+}

@@ -80,6 +80,39 @@ pub proof fn typing_slip_finds_its_own_code(
   prove is_slip_at(map.scheme.symbols_of(reading), map.index.codes[own], at)
 }
 
+// A code that explained a reading still does once a group has been added.
+pub proof fn group_keeps_explanation(
+  before: CodeMap<Int>,
+  after: CodeMap<Int>,
+  group: Str,
+  reading: Str,
+  own: Size,
+) {
+  require after.adds_group_to(before, group), before.is_explained(reading, own)
+  claim after.is_explained(reading, own)
+  claim (after.unread_in(reading) == 0) == (before.unread_in(reading) == 0)
+
+  (seen, code) = (before.scheme.symbols_of(reading), before.index.codes[own])
+  (new_seen, new_code) = (after.scheme.symbols_of(reading), after.index.codes[own])
+  prove every at in 0..seen.size {
+    (new_seen[at] == distance.unreadable) == (seen[at] == distance.unreadable)
+  }
+
+  prove every at in 0..seen.size {
+    every other in 0..code.size {
+      if seen[at] == code[other] { new_seen[at] == new_code[other] }
+    }
+  }
+
+  if before.is_slight_misreading(reading, own) {
+    no_more_wrong(seen, code, new_seen, new_code, seen.size)
+  } else {
+    prove every at in 0..=code.size {
+      if is_slip_at(seen, code, at) { is_slip_at(new_seen, new_code, at) }
+    }
+  }
+}
+
 // This makes each slip from the code, so it wouldn't share a mistake in how `is_slip` spots one.
 spec fn is_mistyped(code: [Symbol], at: Size, typed: [Symbol]) -> Bool {
   (at + 1 < code.size and typed == code[..at] + [code[at + 1], code[at]] + code[at + 2..])

@@ -62,6 +62,22 @@ fn LookAlikes.join(edit self, first: Char, second: Char) {
   @leaders[replaced] = kept
 }
 
+pub proof fn follows_one_more(before: LookAlikes, after: LookAlikes, groups: [Str], group: Str) {
+  require before.follows(groups), after.adds_to(before, characters_of(group))
+  claim after.follows(groups + [group])
+
+  prove every side: List<Char> {
+    if no_group_straddles(groups + [group], side) { after.separates(side) }
+  } by {
+    if no_group_straddles(groups + [group], side) {
+      prove (groups + [group])[groups.size] == group
+      prove every at in 0..groups.size { (groups + [group])[at] == groups[at] }
+      prove no_group_straddles(groups, side) and not straddles(characters_of(group), side)
+      prove before.separates(side)
+    }
+  }
+}
+
 // The claims above are written in terms of these definitions.
 
 pub spec fn characters_of(text: Str) -> [Char] { text.chars.remaining() }

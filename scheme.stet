@@ -1,6 +1,6 @@
 // The settings that all of a map's codes share, and how they turn text into symbols.
 import ./distance { Symbol, unreadable }
-import ./look_alikes { LookAlikes, characters_of, is_undeclared }
+import ./look_alikes { LookAlikes, characters_of, follows_one_more, is_undeclared }
 
 pub type Scheme {
   pub readonly length: Size,
@@ -92,6 +92,25 @@ pub proof fn separate_groups_stay_separate(
   }
 
   claim scheme.symbol(member) != scheme.symbol(outsider)
+}
+
+// Adding a group gives the settings that `new` claims for the earlier groups and that one together.
+pub proof fn added_group_is_like_a_declared_one(
+  before: Scheme,
+  after: Scheme,
+  groups: [Str],
+  group: Str,
+) {
+  require before.look_alikes.follows(groups), after.adds_to(before, group)
+  claim after.has_settings(
+    before.length,
+    before.min_distance,
+    groups + [group],
+    before.unreadable_mark,
+    before.is_typed,
+  )
+
+  follows_one_more(before.look_alikes, after.look_alikes, groups, group)
 }
 
 pub spec fn Scheme.symbols_of(self, text: Str) -> [Symbol] {
