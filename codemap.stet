@@ -71,15 +71,13 @@ pub data Neighbor { code: Text, distance: Size, is_retired: Bool }
 pub data Rival { code: Text, is_retired: Bool }
 
 // Why a group of look-alikes can't be added to a map.
-pub type GroupError =
-  | mark_is_look_alike
-  // Two stored codes would differ in too few positions.
-  | too_close(Clash)
-  // In a typed map, a typing slip could confuse two stored codes.
-  | confusable(Clash)
+pub type GroupError = mark_is_look_alike | too_close(ClosePair) | confusable(ConfusablePair)
 
-// Two stored codes that a group would make too alike, and how far apart it would leave them.
-pub data Clash { older: StoredCode, newer: StoredCode, distance: Size }
+// Two stored codes that would differ in too few positions, or in none.
+pub data ClosePair { older: StoredCode, newer: StoredCode, distance: Size }
+
+// In a typed map, two stored codes that a typing slip could then confuse.
+pub data ConfusablePair { older: StoredCode, newer: StoredCode }
 
 pub data StoredCode { code: Text, is_retired: Bool }
 
@@ -135,18 +133,20 @@ pub GroupError is Shown {
   fn text(self) -> Text {
     match self {
       :mark_is_look_alike => "{SchemeError.mark_is_look_alike}"
-      :too_close(clash) => {
-        if clash.distance == 0 { return "the group would make {clash.names()} the same" }
-        positions = clash.distance.with_noun("position", "positions")
-        "the group would make {clash.names()} differ in only {positions}"
+      :too_close(pair) => {
+        names = pair_name(pair.older, pair.newer)
+        if pair.distance == 0 { return "the group would make {names} the same" }
+        positions = pair.distance.with_noun("position", "positions")
+        "the group would make {names} differ in only {positions}"
       }
-      :confusable(clash) => "the group would let a typing slip confuse {clash.names()}"
+      :confusable(pair) =>
+        "the group would let a typing slip confuse {pair_name(pair.older, pair.newer)}"
     }
   }
 }
 
-fn Clash.names(self) -> Text {
-  "{code_name(@older.code, @older.is_retired)} and {code_name(@newer.code, @newer.is_retired)}"
+fn pair_name(older: StoredCode, newer: StoredCode) -> Text {
+  "{code_name(older.code, older.is_retired)} and {code_name(newer.code, newer.is_retired)}"
 }
 
 fn code_name(code: Str, is_retired: Bool) -> Text {
@@ -240,9 +240,11 @@ fn CodeMap.reindexed(self, group: Str) -> CodeMap<T> fails GroupError {
     prove scheme.symbols_of(code).size == @index.codes[id].size
     prove is_readable(scheme.symbols_of(code))
     rebuilt.insert_retired(code) catch refusal {
+      newer = @stored(code)
       match refusal {
-        :too_close(older) => fail :too_close(@clash(scheme, older.code, code))
-        :confusable(older) => fail :confusable(@clash(scheme, older.code, code))
+        :too_close(near) =>
+          fail :too_close(ClosePair { older: @stored(near.code), newer, distance: near.distance })
+        :confusable(rival) => fail :confusable(ConfusablePair { older: @stored(rival.code), newer })
         :wrong_length(_) | :unreadable => panic("a stored code is well formed")
       }
     }
@@ -251,14 +253,8 @@ fn CodeMap.reindexed(self, group: Str) -> CodeMap<T> fails GroupError {
   rebuilt
 }
 
-fn CodeMap.clash(self, scheme: Scheme, older: Str, newer: Str) -> Clash {
-  proved require characters_of(older).size == characters_of(newer).size
-
-  Clash {
-    older: StoredCode { code: older, is_retired: @live_id_of(older) is none },
-    newer: StoredCode { code: newer, is_retired: @live_id_of(newer) is none },
-    distance: count_wrong(scheme.symbols(newer), scheme.symbols(older)),
-  }
+fn CodeMap.stored(self, code: Str) -> StoredCode {
+  StoredCode { code, is_retired: @live_id_of(code) is none }
 }
 
 // Stores a value under a new code. If the code is refused, nothing changes.
@@ -680,30 +676,36 @@ pub spec fn CodeMap.has_room_for_group(self, group: Str) -> Bool {
 }
 
 spec fn CodeMap.could_coexist(self, group: Str, older: Str, newer: Str) -> Bool {
+  @distance_with(group, older, newer) >= @scheme.min_distance
+    and not @are_confusable_with(group, older, newer)
+}
+
+spec fn CodeMap.distance_with(self, group: Str, older: Str, newer: Str) -> Int {
+  wrong_symbols(@scheme.symbols_with(group, newer), @scheme.symbols_with(group, older))
+}
+
+spec fn CodeMap.are_confusable_with(self, group: Str, older: Str, newer: Str) -> Bool {
   (a, b) = (@scheme.symbols_with(group, newer), @scheme.symbols_with(group, older))
-  wrong_symbols(a, b) >= @scheme.min_distance
-    and not (@scheme.is_typed and are_confusable(a, b, @scheme.min_distance))
+  @scheme.is_typed and are_confusable(a, b, @scheme.min_distance)
 }
 
 // The failure names two stored codes that the group would make too alike, and says how.
 pub spec fn CodeMap.is_clash(self, problem: GroupError, group: Str) -> Bool {
   match problem {
     :mark_is_look_alike => false
-    :too_close(clash) => @has_pair(clash, group) and clash.distance < @scheme.min_distance
-    :confusable(clash) => @has_pair(clash, group) and clash.distance >= @scheme.min_distance
+    :too_close(pair) => @has_pair(pair.older, pair.newer)
+      and pair.distance == @distance_with(group, pair.older.code, pair.newer.code)
+      and pair.distance < @scheme.min_distance
+    :confusable(pair) => @has_pair(pair.older, pair.newer)
+      and @distance_with(group, pair.older.code, pair.newer.code) >= @scheme.min_distance
+      and @are_confusable_with(group, pair.older.code, pair.newer.code)
   }
 }
 
-spec fn CodeMap.has_pair(self, clash: Clash, group: Str) -> Bool {
-  (older, newer) = (clash.older, clash.newer)
-  not @could_coexist(group, older.code, newer.code)
-    and clash.distance == wrong_symbols(
-      @scheme.symbols_with(group, newer.code),
-      @scheme.symbols_with(group, older.code),
-    )
-    and any later in 0..@spellings.size {
-      @is_stored_at(newer, later) and any earlier in 0..later { @is_stored_at(older, earlier) }
-    }
+spec fn CodeMap.has_pair(self, older: StoredCode, newer: StoredCode) -> Bool {
+  any later in 0..@spellings.size {
+    @is_stored_at(newer, later) and any earlier in 0..later { @is_stored_at(older, earlier) }
+  }
 }
 
 spec fn CodeMap.is_stored_at(self, stored: StoredCode, id: Int) -> Bool {

@@ -440,7 +440,7 @@ test "an added group can't have the map's own mark, but may have a question mark
 test "a group that would bring two codes too close is refused, and changes nothing" {
   var map = bolts()
   map.insert("KSB8XY", "nuts")
-  expect map.add_look_alikes("5S") fails :too_close(Clash {
+  expect map.add_look_alikes("5S") fails :too_close(ClosePair {
     older: StoredCode { code: "K5B8M2", is_retired: false },
     newer: StoredCode { code: "KSB8XY", is_retired: false },
     distance: 2,
@@ -458,7 +458,7 @@ test "a group is refused if the earlier groups that it joins would bring two cod
   var map = CodeMap<Int>.new(length: 3, min_distance: 3, look_alikes: ["0O", "DQ"])
   map.insert("0AA", 1)
   map.insert("DBB", 2)
-  expect map.add_look_alikes("OQ") fails :too_close(Clash { distance: 2, .. })
+  expect map.add_look_alikes("OQ") fails :too_close(ClosePair { distance: 2, .. })
 }
 
 test "retired codes stop a group too, and the failure says which they are" {
@@ -477,7 +477,11 @@ test "retired codes stop a group too, and the failure says which they are" {
 
 test "a typed map refuses a group that would let a slip confuse two codes" {
   var map = typed_map(["512346", "S23467"])
-  expect map.add_look_alikes("5S") fails :confusable(Clash { distance: 5, .. })
+  expect map.add_look_alikes("5S") fails :confusable(ConfusablePair {
+    older: StoredCode { code: "512346", is_retired: false },
+    newer: StoredCode { code: "S23467", is_retired: false },
+  })
+
   expect group_problem(edit map, "5S")
     == "the group would let a typing slip confuse 512346 and S23467"
   expect described(map.lookup("52346")) == "corrected 512346=1 [1]"

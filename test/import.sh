@@ -30,6 +30,11 @@ fn main() {
   typed.insert("123456", Parcel { kilos: 4.5 })
   if typed.lookup("12456") is :corrected(found) { Console.print("{found.value.kilos}") }
   if typed.refusal("234567") is :confusable(rival) { Console.print(rival.code) }
+
+  typed.add_look_alikes("5S")
+  if typed.lookup("1234S6") is :exact(found) { Console.print("{found.value.kilos}") }
+  typed.insert_retired("123AB7")
+  typed.add_look_alikes("67") catch problem { Console.print("{problem}") }
 }
 END
 
@@ -46,4 +51,6 @@ test "$(./program)" = "2.5
 2.5
 0 of 2
 4.5
-123456"
+123456
+4.5
+the group would make 123456 and the retired code 123AB7 differ in only 2 positions"

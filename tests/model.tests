@@ -188,14 +188,14 @@ fn refusal_text(refusal: Refusal) -> Text {
 }
 
 fn problem_text(problem: GroupError) -> Text {
-  (clash, relation) = match problem {
+  (newer, relation, older) = match problem {
     :mark_is_look_alike => return "mark"
-    :too_close(clash) => (clash, "{clash.distance} from")
-    :confusable(clash) => (clash, "confusable with")
+    :too_close(pair) => (pair.newer, "{pair.distance} from", pair.older)
+    :confusable(pair) => (pair.newer, "confusable with", pair.older)
   }
 
-  older = "{clash.older.code}, retired: {clash.older.is_retired}"
-  "{clash.newer.code}, retired: {clash.newer.is_retired}, would be {relation} {older}"
+  reason = "{relation} {older.code}, retired: {older.is_retired}"
+  "{newer.code}, retired: {newer.is_retired}, would be {reason}"
 }
 
 // Most texts are a stored code with some damage, since a random one is seldom near anything.
