@@ -198,7 +198,10 @@ fn CodeMap.empty(scheme: Scheme) -> CodeMap<T> {
 pub fn CodeMap.add_look_alikes(edit self, group: Str) fails GroupError {
   claim succeeds == (not @scheme.has_mark_in(group) and (old self).has_room_for_group(group))
   claim if succeeds { @adds_group_to(old self, group) } else { identical(self, old self) }
-  claim if (old @scheme).is_united(group) { identical(self, old self) }
+  claim if (old @scheme).is_united(group) {
+    fails == @scheme.has_mark_in(group) and identical(self, old self)
+  }
+
   claim if fails problem {
     if @scheme.has_mark_in(group) {
       problem is :mark_is_look_alike
