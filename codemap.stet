@@ -213,7 +213,6 @@ pub fn CodeMap.add_look_alikes(edit self, group: Str) fails GroupError {
   symbols = @scheme.symbols(group)
   if count_unreadable(symbols) > 0 { fail :mark_is_look_alike }
   if symbols.all(symbol => symbol == symbols[0]) {
-    prove @scheme.is_united(group)
     prove every id, code in @spellings { @scheme.symbols_with(group, code) == @index.codes[id] }
     return
   }

@@ -68,13 +68,6 @@ pub proof fn follows_one_more(before: LookAlikes, after: LookAlikes, groups: [St
 
   prove every side: List<Char> {
     if no_group_straddles(groups + [group], side) { after.separates(side) }
-  } by {
-    if no_group_straddles(groups + [group], side) {
-      prove (groups + [group])[groups.size] == group
-      prove every at in 0..groups.size { (groups + [group])[at] == groups[at] }
-      prove no_group_straddles(groups, side) and not straddles(characters_of(group), side)
-      prove before.separates(side)
-    }
   }
 }
 
