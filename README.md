@@ -56,6 +56,32 @@ A typed map holds somewhat fewer codes, since it refuses any that a slip could c
 one. Trying every six-digit code in a random order at distance 3, it took 3,554 where another map
 took 4,171. Two slips, or a slip and a wrong symbol, can still reach a wrong entry.
 
+## Adding look-alikes later
+If you find out which characters get mixed up after the labels are printed, add them to the map:
+
+```stet
+import local/codemap { CodeMap }
+
+fn main() {
+  var bins = CodeMap<Text>.new(length: 6, min_distance: 3)
+  bins.insert("K5B8M2", "bolts")
+  bins.insert("K5B7XZ", "nuts")
+
+  // Prints "bolts, labeled K5B8M2".
+  bins.add_look_alikes("5S")
+  if bins.lookup("KSB8M2") is :exact(bin) { Console.print("{bin.value}, labeled {bin.code}") }
+
+  // Prints "the group would make K5B8M2 and K5B7XZ differ in only 2 positions".
+  bins.add_look_alikes("2Z") catch problem { Console.print("{problem}") }
+}
+```
+
+**A group is refused if it would leave two stored codes too alike,** and then nothing changes.
+Retiring one of them doesn't help, since it keeps its distance. This is likely in a large map whose
+codes use both characters: 20,000 random codes of 8 characters out of 32, at distance 3, refused
+"5S". So declare the look-alikes that you can foresee when you make the map. A group can't be taken
+away.
+
 ## Calls
 | Call | What it does |
 |-|-|
@@ -67,11 +93,13 @@ took 4,171. Two slips, or a slip and a wrong symbol, can still reach a wrong ent
 | `retire(code)` | Takes a live code out of use for good, and returns its value. It corrects nothing. |
 | `entries()` | Lists every code, oldest first. A retired one has no value. |
 | `insert_retired(code)` | Stores a code that's already retired. |
+| `add_look_alikes(group)` | Makes the group's characters count as the same from now on, in the stored codes too. It joins any earlier groups that it shares a character with. It fails with a `GroupError` if the group has the mark, or if two stored codes, live or retired, would be `:too_close` or, in a typed map, `:confusable`, and then names the two. |
 | `size` | The number of live codes. |
 
 To save a map, save all of its `entries()`, including the retired ones. To load it, make a map with
-the same settings, and pass each entry to `insert` or `insert_retired`. A typed map may
-refuse some of the entries of one that wasn't typed.
+the same settings, and pass each entry to `insert` or `insert_retired`. **A saved map has to be
+loaded with the added groups too.** They aren't in its entries, so save each one that's accepted,
+and put it in `look_alikes`. A typed map may refuse some of the entries of one that wasn't typed.
 
 A symbol is one Unicode code point, and nothing is normalized. **A combining accent is a symbol of
 its own,** so it joins look-alike groups that share it. If "eé" and "aá" are written with combining
@@ -136,6 +164,17 @@ About lookups:
 - A code that was never stored, but would be accepted, isn't taken for a stored one however much of
   it is unreadable, as long as the rest is read correctly.
 
+About adding look-alikes:
+- A group is accepted exactly when it has no mark, and the stored codes would still keep the first
+  two rules above. The failure gives a true reason. Unless that's the mark, it names two stored
+  codes that would clash, and says whether they're retired.
+- The same characters are then alike as if the map had been made with the group, and its other
+  settings stay. So all that's proved here holds with the group, for old codes as well as new ones.
+- Every entry keeps its spelling, its value, its place in the order and whether it's retired. A
+  group that's refused, or whose characters are all alike already, changes nothing.
+- A reading that a code explained before still gets that code's answer, or if it has unreadable
+  positions, perhaps a list that has the code.
+
 About how calls run:
 - No call panics, though one can run out of memory.
 - A search for close codes or slips only gives up on the index in a lookup whose unreadable
@@ -152,7 +191,12 @@ These are only tested:
   map of one shape, and looking up slips in it. Other tests check that a search has few codes to
   compare when they have fixed text anywhere, or come in up to four formats, mixed or in turn. Codes
   that are chosen to share segments can still make a search slow.
-- The wording of messages, and which reason is given for bad settings.
+- That a map with an added group gives the very same answers as one that was made with it. This is
+  compared on every code and reading in small maps, and with a plain model.
+- That adding a group to a typed map, and a lookup afterward, take at most 1.25 times the work of
+  filling it and of a lookup before.
+- The wording of messages, which reason is given for bad settings, and which pair is named if a
+  group would make several clash.
 
 ## Speed
 The index splits each code into as many segments as the minimum distance. Two codes that are too
@@ -175,3 +219,8 @@ each code with each character dropped. With random codes of 10 characters out of
 200,000 filled in 2 s, and a million in 12 s and 800 MB. A lookup took about 5 µs, with or without a
 slip. One that has to compare every code may do so once for each position. The time of an insert or
 a lookup grows as the square of the length, to about half a second at 10,000 characters.
+
+Adding a group builds a second index beside the first, so it takes about as long as filling the map
+did, and about twice the map's memory while it runs. For those typed maps, that was 2 s for 200,000
+codes, and 15 s and 1.1 GB for a million. Other calls are then as quick as in a map that was made
+with the group. A group that adds nothing returns at once.
