@@ -250,7 +250,7 @@ spec fn is_filed(buckets: Buckets, layout: Layout, code: [Symbol], id: Int) -> B
 }
 
 // Each posting has the id of a stored code, and that code's sketch. Keep this and `summarizes` out
-// of any `proved require`, or an importer can't prove that it doesn't panic (test/import.sh).
+// of any `proved require`, or an importer can't prove that it doesn't panic (slow/import.sh).
 spec fn postings_are_true(buckets: Buckets, lanes: Layout, codes: [List<Symbol>]) -> Bool {
   every hash: u64 {
     every posting in postings_at(buckets, hash) {

@@ -138,7 +138,7 @@ fn find_one_off(index: Index, reading: [Symbol]) -> List<Size> {
     swap_is_two_wrong(reading, code)
   }
 
-  // With a `filter` here, an importer can't prove this function's claims (test/import.sh).
+  // With a `filter` here, an importer can't prove this function's claims (slow/import.sh).
   var found = List<Size>()
   for id in close {
     if count_typed_wrong(reading, index.codes[id]) <= 1 { found.push(id) }

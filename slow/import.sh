@@ -1,6 +1,7 @@
 #!/bin/sh
 # Adds the package to a new program, as a user would, and proves, builds and runs that. A program
 # checks the package's generic code again for its own types, so it can fail where this one passes.
+# The gate leaves this out, since it takes over a minute. Run it from the top of the project.
 set -e
 package=$PWD
 work=$(mktemp -d)
