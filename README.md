@@ -135,12 +135,15 @@ that you expect. Unless the map is typed, a swap is two of them. A label that wa
 be corrected to a stored one with fewer wrong symbols, if it also has unreadable positions.
 
 ## What's proved
+*Slight misreading*, *near* and *explains* are defined in the section above.
+
 About storing codes:
 - Every two stored codes, live or retired, differ in at least the chosen number of positions.
+  Look-alikes don't count as a difference.
 - In a typed map, no two of them explain the same reading, unless it has an unreadable position.
 - A code is accepted exactly when it has the right length, has no mark, and would keep those rules.
-  A refused code changes nothing. The refusal gives the true reason, and names the nearest stored
-  code if it's too close, or else the oldest that it's confusable with.
+  A refused code changes nothing. The refusal gives the true reason. If the code is too close, it
+  names the nearest stored code, and if it's confusable, the oldest that it could be confused with.
 - Two characters count as the same just when they're in one look-alike group, or in groups that are
   linked by shared characters. So separate groups stay separate.
 - No call forgets a code or brings a retired one back, and inserting or retiring one code leaves the
@@ -152,38 +155,40 @@ About lookups:
   code is retired. So does a reading whose wrong and unreadable positions together are fewer than
   half the minimum distance.
 - In a typed map, so does a reading with one typing slip and no unreadable position.
-- Any other reading that a code explains gets that, or a list of candidates that has the code. It
-  never gets another code's entry.
-- A lookup settles on a code exactly when that code explains the reading and no other does. If it
-  has unreadable positions, it also has to be a slight misreading, with fewer than the minimum
-  distance in wrong and unreadable positions together.
-- Any other reading gets a list of just the stored codes that it's near or that explain it, each
-  once and with its own value. The fewest wrong symbols come first, and then the oldest code. If
-  there are none, it's `:unknown`, or `:wrong_length` if its length is wrong. The counts of wrong
-  symbols in every answer are right.
+- However many positions are unreadable, a reading that a code explains never gets another code's
+  entry. At worst, it gets a list of candidates that has its own code.
+- The answer is `:exact`, `:corrected` or `:retired` exactly when just one code explains the reading.
+  A reading with unreadable positions also has to be a slight misreading of that code, with fewer
+  than the minimum distance in wrong and unreadable positions together.
+- Otherwise, the candidates are just the stored codes that the reading is near or that explain it,
+  each once and with its own value. The fewest wrong symbols come first, and then the oldest code.
+  If there are none, the answer is `:unknown`, or `:wrong_length` if the length is wrong.
+- The counts of wrong symbols in every answer are right.
 - A code that was never stored, but would be accepted, isn't taken for a stored one however much of
   it is unreadable, as long as the rest is read correctly.
 
+None of this protects a reading that's too damaged for its own code to explain it. That can be
+corrected to another entry, even if its own code is retired.
+
 About adding look-alikes:
-- A group is accepted exactly when it has no mark, and the stored codes would still keep the first
-  two rules above. The failure gives a true reason. Unless that's the mark, it names two stored
-  codes that would clash, and says whether they're retired.
-- The same characters are then alike as if the map had been made with the group, and its other
-  settings stay. So all that's proved here holds with the group, for old codes as well as new ones.
+- A group is accepted exactly when it has no mark, and wouldn't make two stored codes too close or,
+  in a typed map, confusable. The failure gives a true reason. Unless that's the mark, it names two
+  such codes, and says whether they're retired.
+- The map then has the look-alikes of one that was made with the group, and keeps its other
+  settings. So all that's proved here holds with the group, for old codes as well as new ones.
 - Every entry keeps its spelling, its value, its place in the order and whether it's retired. A
   group that's refused, or whose characters are all alike already, changes nothing.
-- A reading that a code explained before still gets that code's answer, or if it has unreadable
-  positions, perhaps a list that has the code.
+- If a code explained a reading before, the reading still gets that code's entry, or `:retired`. If
+  it has unreadable positions, it may get a list of candidates that has the code instead.
 
 About how calls run:
 - No call panics, though one can run out of memory.
-- A search for close codes or slips only gives up on the index in a lookup whose unreadable
-  positions are more than half the minimum distance. That doesn't limit how many codes a search
-  compares.
+- Every search uses the index (see Speed), except perhaps a lookup whose unreadable positions are
+  more than half the minimum distance. That doesn't limit how many codes a search compares.
 
 The proofs cover the index too, and are checked for maps of Int values. A program that imports the
 package proves again that it can't panic with its own types, which takes about a minute at first.
-The proofs assume that Stet's own lists, maps and sorts work as they say.
+The proofs assume that Stet's own libraries, such as its lists, maps and sorts, work as they say.
 
 These are only tested:
 - That the index saves work. With random codes of four shapes, a map 32 times as large may take at
@@ -193,8 +198,8 @@ These are only tested:
   that are chosen to share segments can still make a search slow.
 - That a map with an added group gives the very same answers as one that was made with it. This is
   compared on every code and reading in small maps, and with a plain model.
-- That adding a group to a typed map, and a lookup afterward, take at most 1.25 times the work of
-  filling it and of a lookup before.
+- That adding a group to a typed map takes at most 1.25 times the work of filling it, and that a
+  lookup then takes at most 1.25 times the work that it did before.
 - The wording of messages, which reason is given for bad settings, and which pair is named if a
   group would make several clash.
 
