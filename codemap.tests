@@ -499,3 +499,26 @@ test "of several clashes, the one that's named is the first that storing the cod
   expect group_problem(edit map, "5S")
     == "the group would make B5B and CSC differ in only 2 positions"
 }
+
+// Saves all that a map of length 6 and distance 3 can tell, and loads it again.
+fn reloaded(map: CodeMap<Int>) -> CodeMap<Int> {
+  var loaded = CodeMap<Int>.new(length: 6, min_distance: 3)
+  for entry in map.entries() {
+    match entry.value {
+      some(value) => loaded.insert(entry.code, value)
+      none => loaded.insert_retired(entry.code)
+    }
+  }
+
+  loaded
+}
+
+test "a map that's saved and loaded keeps an added group" {
+  var map = CodeMap<Int>.new(length: 6, min_distance: 3)
+  map.insert("555AAA", 1)
+  map.add_look_alikes("5S")
+
+  var loaded = reloaded(map)
+  expect loaded.insert("SSSAAA", 2) fails :too_close(Neighbor { code: "555AAA", distance: 0, .. })
+  expect described(loaded.lookup("SS5AAA")) == "exact 555AAA=1 [0]"
+}
