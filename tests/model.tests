@@ -267,18 +267,44 @@ test "a map that gains look-alikes agrees with a plain list" (length: TypedLengt
   compare(edit rng, Model { length, min_distance, is_typed }, adds_groups: true)
 }
 
+// The model is never saved, so it notices whatever the map loses on the way.
+test "a map that's often saved and loaded agrees with a plain list" (
+  length: TypedLength,
+  seed: u64,
+) {
+  var rng = random.new(seed)
+  is_typed = rng.below(2) == 0
+  min_distance = if is_typed { 3 + rng.below(length - 2) } else { 1 + rng.below(length) }
+  compare(edit rng, Model { length, min_distance, is_typed }, adds_groups: true, reloads: true)
+}
+
+// Makes a new map from the settings, and from what this one can tell.
+fn reloaded(map: CodeMap<Int>, model: Model) -> CodeMap<Int> {
+  var loaded =
+    CodeMap<Int>.new(model.length, model.min_distance, look_alikes, typed: model.is_typed)
+  for entry in map.entries() { expect store(edit loaded, entry.code, entry.value) is none }
+  loaded
+}
+
 fn draw_group(edit rng: random.Rng) -> Text {
   group = List.filled_by(rng.below(4), _ => characters[rng.below(characters.size)]).join("")
   if rng.below(10) == 0 { "{group}?" } else { group }
 }
 
-fn compare(edit rng: random.Rng, take model: Model, adds_groups: Bool = false) {
+fn compare(
+  edit rng: random.Rng,
+  take model: Model,
+  adds_groups: Bool = false,
+  reloads: Bool = false,
+) {
   var map = CodeMap<Int>.new(model.length, model.min_distance, look_alikes, typed: model.is_typed)
   for step in 0..60 {
     if adds_groups and rng.below(8) == 0 {
       group = draw_group(edit rng)
       expect add_group(edit map, group) == model.add_look_alikes(group)
     }
+
+    if reloads and rng.below(8) == 0 { map = reloaded(map, model) }
 
     text = draw_text(edit rng, model)
     position = model.position(text)
