@@ -1,10 +1,7 @@
 # Notes
 
 ## Open questions about the spec
-- Should there be a way to add look-alikes that would bring two stored codes too close, or make them
-  confusable? Today the group is refused, since rule 1 outranks it, and the failure names the two
-  codes. Retiring one doesn't help, since it keeps its distance. The fuller a map is, the likelier
-  this is.
+None.
 
 ## Rules that must always hold
 A *typing slip* is exactly one of these, judged apart from look-alikes: two neighbors swapped, one
@@ -33,9 +30,11 @@ symbols, or, in a typed map, one that's one typing slip from it.
     most of the map, as long as each format has enough positions that vary.
 11. A group of look-alikes can be added just when it doesn't have the unreadable mark, and the
     stored codes would still keep rule 1. The map then answers every call as if it had been made
-    with that group.
+    with that group. There's no way to force a group that's refused.
 12. Adding a group leaves every entry's spelling, value and place in the order as they were, and
     whether it's retired. A group that's refused changes nothing.
+13. A new map that's given a map's settings, its listed groups and its entries accepts every entry,
+    and then answers every call as that map does.
 
 ## Other rules that a user would notice
 - An unreadable position isn't a wrong symbol. So a smudged reading may get a list of candidates,

@@ -82,6 +82,54 @@ codes use both characters: 20,000 random codes of 8 characters out of 32, at dis
 "5S". So declare the look-alikes that you can foresee when you make the map. A group can't be taken
 away.
 
+## Saving and loading
+Save a map's `look_alikes()` and all of its `entries()`, including the retired ones. To load it,
+make a map with those groups and the same other settings, and store the entries in the same order:
+
+```stet
+import json { Json }
+import local/codemap { CodeMap }
+
+data SavedBin { code: Text, contents: Text? }
+data SavedBins { look_alikes: List<Text>, bins: List<SavedBin> }
+
+SavedBins is Json
+
+fn save(bins: CodeMap<Text>) -> Text {
+  json.encode(SavedBins {
+    look_alikes: bins.look_alikes(),
+    bins: bins.entries().map(bin => SavedBin { code: bin.code, contents: bin.value }),
+  })
+}
+
+fn load(text: Str) -> CodeMap<Text> {
+  saved = json.decode<SavedBins>(text)
+  var bins = CodeMap<Text>.new(length: 6, min_distance: 3, look_alikes: saved.look_alikes)
+  for bin in saved.bins {
+    match bin.contents {
+      some(contents) => bins.insert(bin.code, contents)
+      none => bins.insert_retired(bin.code)
+    }
+  }
+
+  bins
+}
+
+fn main() {
+  var bins = CodeMap<Text>.new(length: 6, min_distance: 3)
+  bins.insert("555AAA", "bolts")
+  bins.add_look_alikes("5S")
+
+  // Prints "the code is the same as 555AAA".
+  var loaded = load(save(bins))
+  loaded.insert("SSSAAA", "nuts") catch refusal { Console.print("{refusal}") }
+}
+```
+
+**Nothing warns you if you load a map without its groups.** It then accepts codes that look like
+stored ones, and can correct a reading to the wrong entry. A typed map may refuse some of the
+entries of one that wasn't typed.
+
 ## Calls
 | Call | What it does |
 |-|-|
@@ -94,12 +142,8 @@ away.
 | `entries()` | Lists every code, oldest first. A retired one has no value. |
 | `insert_retired(code)` | Stores a code that's already retired. |
 | `add_look_alikes(group)` | Makes the group's characters count as the same from now on, in the stored codes too. It joins any earlier groups that it shares a character with. It fails with a `GroupError` if the group has the mark, or if two stored codes, live or retired, would be `:too_close` or, in a typed map, `:confusable`, and then names the two. |
+| `look_alikes()` | Lists the groups as they now stand, declared or added, in the form that `new` takes. Groups that have joined are listed as one. Each has at least two characters, with no repeats, in code point order, and the groups are in the order of their first characters. |
 | `size` | The number of live codes. |
-
-To save a map, save all of its `entries()`, including the retired ones. To load it, make a map with
-the same settings, and pass each entry to `insert` or `insert_retired`. **A saved map has to be
-loaded with the added groups too.** They aren't in its entries, so save each one that's accepted,
-and put it in `look_alikes`. A typed map may refuse some of the entries of one that wasn't typed.
 
 A symbol is one Unicode code point, and nothing is normalized. **A combining accent is a symbol of
 its own,** so it joins look-alike groups that share it. If "eé" and "aá" are written with combining

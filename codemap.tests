@@ -502,7 +502,7 @@ test "of several clashes, the one that's named is the first that storing the cod
 
 // Saves all that a map of length 6 and distance 3 can tell, and loads it again.
 fn reloaded(map: CodeMap<Int>) -> CodeMap<Int> {
-  var loaded = CodeMap<Int>.new(length: 6, min_distance: 3)
+  var loaded = CodeMap<Int>.new(length: 6, min_distance: 3, look_alikes: map.look_alikes())
   for entry in map.entries() {
     match entry.value {
       some(value) => loaded.insert(entry.code, value)
@@ -515,10 +515,35 @@ fn reloaded(map: CodeMap<Int>) -> CodeMap<Int> {
 
 test "a map that's saved and loaded keeps an added group" {
   var map = CodeMap<Int>.new(length: 6, min_distance: 3)
+  expect map.look_alikes().is_empty()
   map.insert("555AAA", 1)
   map.add_look_alikes("5S")
+  expect map.look_alikes() == ["5S"]
 
   var loaded = reloaded(map)
   expect loaded.insert("SSSAAA", 2) fails :too_close(Neighbor { code: "555AAA", distance: 0, .. })
   expect described(loaded.lookup("SS5AAA")) == "exact 555AAA=1 [0]"
+}
+
+test "a map lists its groups as they now stand" {
+  var map = CodeMap<Int>.new(length: 6, min_distance: 3, look_alikes: ["O0", "lI1", "x"])
+  expect map.look_alikes() == ["0O", "1Il"]
+
+  map.insert("55AAAA", 1)
+  map.insert("SSBAAA", 2)
+  map.add_look_alikes("QO")
+  map.add_look_alikes("B8")
+  expect map.look_alikes() == ["0OQ", "1Il", "8B"]
+
+  expect map.add_look_alikes("5S") fails :too_close(_)
+  expect map.add_look_alikes("2?") fails :mark_is_look_alike
+  expect map.look_alikes() == ["0OQ", "1Il", "8B"]
+
+  map.add_look_alikes("8l")
+  expect map.look_alikes() == ["0OQ", "18BIl"]
+}
+
+test "groups are listed in code point order, with no repeats" {
+  map = CodeMap<Int>.new(length: 6, min_distance: 3, look_alikes: ["😀Ａ😀", "", "xx", "éZa"])
+  expect map.look_alikes() == ["Zaé", "Ａ😀"]
 }

@@ -24,6 +24,16 @@ pub fn LookAlikes.new(groups: [Str]) -> LookAlikes {
 // A character that's in no group is its own leader.
 pub fn LookAlikes.leader(self, character: Char) -> Char { @leaders.get(character) else character }
 
+// Lists the groups that have two characters or more. Each is in code point order, and they're in
+// the order of their first characters.
+pub fn LookAlikes.groups(self) -> List<Text> {
+  var members = @leaders.keys() + @leaders.values()
+  members.sort()
+  members.dedup()
+  groups = members.group_by(character => @leader(character)).values()
+  groups.filter(group => group.size >= 2).map(group => Text.from_chars(group))
+}
+
 // Adds a group, which joins any earlier ones that it shares a character with.
 pub fn LookAlikes.join_all(edit self, group: [Char]) {
   claim @unites(group) and @extends(old self)

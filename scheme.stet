@@ -55,6 +55,8 @@ pub fn Scheme.with_group(self, group: Str) -> Scheme {
   widened
 }
 
+pub fn Scheme.groups(self) -> List<Text> { @look_alikes.groups() }
+
 // Returns a symbol for each character of the text. Look-alikes get the same one.
 pub fn Scheme.symbols(self, text: Str) -> List<Symbol> {
   claim result == @symbols_of(text)

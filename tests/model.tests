@@ -163,6 +163,11 @@ fn Model.add_look_alikes(edit self, group: Str) -> Text? {
   none
 }
 
+fn Model.look_alikes(self) -> List<Text> {
+  groups = @groups.map(group => Set.of(group.char_list()).keys().sorted())
+  groups.filter(group => group.size >= 2).sorted().map(group => Text.from_chars(group))
+}
+
 fn line(code: Str, value: Int?, wrong: Int) -> Text {
   "{code}={value.map(number => "{number}") else "retired"} [{wrong}]"
 }
@@ -281,7 +286,7 @@ test "a map that's often saved and loaded agrees with a plain list" (
 // Makes a new map from the settings, and from what this one can tell.
 fn reloaded(map: CodeMap<Int>, model: Model) -> CodeMap<Int> {
   var loaded =
-    CodeMap<Int>.new(model.length, model.min_distance, look_alikes, typed: model.is_typed)
+    CodeMap<Int>.new(model.length, model.min_distance, map.look_alikes(), typed: model.is_typed)
   for entry in map.entries() { expect store(edit loaded, entry.code, entry.value) is none }
   loaded
 }
@@ -328,6 +333,7 @@ fn compare(
     }
 
     expect map.size == model.stored.count(each => each.value is not none)
+    expect map.look_alikes() == model.look_alikes()
   }
 
   expect map.entries().map(entry => Stored { code: entry.code, value: entry.value }) == model.stored
