@@ -91,6 +91,24 @@ fn fill_in_two_formats(count: Size) {
   }
 }
 
+const long_text = "WAREHOUSE-07/AISLE-12/RETURNS/2027/PARCEL/"
+
+fn filled(pattern: Str, count: Size, typed: Bool) -> CodeMap<Int> {
+  var rng = random.new(1), map = CodeMap<Int>.new(pattern.size, 3, typed: typed)
+  while map.size < count {
+    map.insert(random_code(edit rng, pattern), map.size) catch _ {}
+  }
+
+  map
+}
+
+// Fills a map with codes of ten random characters. They may have the long text before or after
+// them.
+fn fill_with_long_text(count: Size, is_prefix: Bool, typed: Bool, has_text: Bool) {
+  text = if has_text { long_text } else { "" }
+  _ = filled(if is_prefix { "{text}##########" } else { "##########{text}" }, count, typed)
+}
+
 fn is_accepted(edit map: CodeMap<Int>, code: Str) -> Bool {
   map.insert(code, 0) catch _ { return false }
   true

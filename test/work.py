@@ -65,3 +65,18 @@ for name, times in [
     print(f"{name}: {times:.2f} times the work")
     if times > MAX_GROUP_COST:
         sys.exit(f"{name}: more than {MAX_GROUP_COST} times the work")
+
+
+def check_fixed_text(name, call, choices):
+    """Fixed text may multiply the work of filling a typed map by no more than an untyped one's."""
+    works = work_of(f"{call}(3000, {choices}, each(false, true), each(false, true))")
+    for case in dict.fromkeys(case for case, _, _ in works):
+        untyped, typed = (
+            works[case, typed, "true"] / works[case, typed, "false"] for typed in ("false", "true")
+        )
+        print(f"{name} {case}: {typed:.2f} times the work if typed, and {untyped:.2f} if not")
+        if typed > untyped:
+            sys.exit(f"{name} {case}: fixed text slows a typed map more than an untyped one")
+
+
+check_fixed_text("long text, is_prefix", "fill_with_long_text", "each(false, true)")
