@@ -5,7 +5,7 @@ import random
 
 const alphabet = "0123456789ABCDEFGHJKMNPQRSTVWXYZ"
 
-// In a pattern, # stands for a random character.
+// In a pattern, # stands for a random character, and % for a random digit.
 const shapes: List<(Str, Size)> = [
   ("########", 3),
   ("INV-2027-########", 3),
@@ -24,7 +24,11 @@ type Slip = swap | drop | addition
 fn random_code(edit rng: random.Rng, pattern: Str) -> Text {
   var code = ""
   for byte in pattern.bytes {
-    code.push_char(Char(if byte == '#' { alphabet[rng.below(alphabet.size)] } else { byte }))
+    code.push_char(Char(match byte {
+      '#' => alphabet[rng.below(alphabet.size)]
+      '%' => alphabet[rng.below(10)]
+      else => byte
+    }))
   }
 
   code

@@ -109,6 +109,35 @@ fn fill_with_long_text(count: Size, is_prefix: Bool, typed: Bool, has_text: Bool
   _ = filled(if is_prefix { "{text}##########" } else { "##########{text}" }, count, typed)
 }
 
+// Returns a pattern of ten random characters or digits, and the same with 42 fixed characters in up
+// to three places. Those are made of one symbol, as padding is, or of a few, or of many.
+fn draw_patterns(edit rng: random.Rng) -> (Text, Text) {
+  var parts: List<Text> = List.filled(10, if rng.below(2) == 0 { "#" } else { "%" })
+  bare = parts.join("")
+  variety = [1, 2, 10, alphabet.size][rng.below(4)]
+  pieces = 1 + rng.below(3)
+  for _ in 0..pieces {
+    text = Text.from_chars(List.filled_by(42 / pieces, _ => Char(alphabet[rng.below(variety)])))
+    parts.insert([0, parts.size, rng.below(parts.size)][rng.below(3)], text)
+  }
+
+  (bare, parts.join(""))
+}
+
+// Fills a map with codes of a drawn pattern. A few odd ones, perhaps even the first, share no text
+// with the rest.
+fn fill_with_drawn_text(count: Size, seed: Int, typed: Bool, has_text: Bool) {
+  var rng = random.new(u64(seed))
+  (bare, with_text) = draw_patterns(edit rng)
+  odd_ones = List.filled_by(rng.below(4), _ => rng.below(2) * rng.below(count))
+  pattern = if has_text { with_text } else { bare }
+  var map = CodeMap<Int>.new(pattern.size, 3 + rng.below(3), typed: typed)
+  for number in 0..count {
+    shape = if odd_ones.has(number) { "#".repeat(pattern.size) } else { pattern }
+    map.insert(random_code(edit rng, shape), number) catch _ {}
+  }
+}
+
 fn is_accepted(edit map: CodeMap<Int>, code: Str) -> Bool {
   map.insert(code, 0) catch _ { return false }
   true

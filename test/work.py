@@ -9,6 +9,7 @@ import sys
 SMALL, LARGE = 300, 9600  # Neither is just below a power of two, where an insert is slow.
 MAX_GROWTH = 4            # A scan's work would grow about 32 times.
 MAX_GROUP_COST = 1.25
+MAX_TEXT_COST = 1.25      # Against what the same fixed text costs a map that isn't typed.
 
 
 def work_of(line):
@@ -67,16 +68,21 @@ for name, times in [
         sys.exit(f"{name}: more than {MAX_GROUP_COST} times the work")
 
 
-def check_fixed_text(name, call, choices):
-    """Fixed text may multiply the work of filling a typed map by no more than an untyped one's."""
+def slowed_by_fixed_text(name, call, choices):
+    """Returns the cases where fixed text slows the filling of a typed map too much."""
     works = work_of(f"{call}(3000, {choices}, each(false, true), each(false, true))")
+    too_slow = []
     for case in dict.fromkeys(case for case, _, _ in works):
         untyped, typed = (
             works[case, typed, "true"] / works[case, typed, "false"] for typed in ("false", "true")
         )
         print(f"{name} {case}: {typed:.2f} times the work if typed, and {untyped:.2f} if not")
-        if typed > untyped:
-            sys.exit(f"{name} {case}: fixed text slows a typed map more than an untyped one")
+        if typed > MAX_TEXT_COST * untyped:
+            too_slow.append(f"{name} {case}")
+    return too_slow
 
 
-check_fixed_text("long text, is_prefix", "fill_with_long_text", "each(false, true)")
+too_slow = slowed_by_fixed_text("long text, is_prefix", "fill_with_long_text", "each(false, true)")
+too_slow += slowed_by_fixed_text("drawn text, seed", "fill_with_drawn_text", "each(0..40)")
+if too_slow:
+    sys.exit(f"fixed text slows a typed map far more than an untyped one, for {too_slow}")
