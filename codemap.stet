@@ -14,6 +14,7 @@ import ./distance {
 import ./drops { Drops }
 import ./index { Index, is_increasing }
 import ./look_alikes { characters_of, is_undeclared }
+import ./pairs { Pairs }
 import ./scheme { Scheme }
 import ./slip_search { can_search, find_slips, oldest_confusable }
 import ./slips {
@@ -27,7 +28,8 @@ pub type SchemeError = scheme.SchemeError
 pub type CodeMap<T: Owned> {
   scheme: Scheme,
   index: Index,
-  drops: Drops,  // This stays empty unless the map is typed.
+  drops: Drops,  // This and `pairs` stay empty unless the map is typed.
+  pairs: Pairs,
   spellings: List<Text>,
   values: List<T?>,         // A retired code's value is none.
   pub readonly size: Size,  // The number of live codes.
@@ -40,7 +42,7 @@ pub type CodeMap<T: Owned> {
   }
 
   claim if @scheme.is_typed {
-    every code in @index.codes { @drops.covers(code) }
+    every code in @index.codes { @drops.covers(code) and @pairs.covers(code) }
   }
 
   // Every two stored codes, live or retired, differ in at least the chosen number of positions.
@@ -186,6 +188,7 @@ fn CodeMap.empty(scheme: Scheme) -> CodeMap<T> {
     scheme,
     index: Index.new(scheme.length, scheme.min_distance),
     drops: Drops.new(),
+    pairs: Pairs.new(),
     spellings: [],
     values: [],
     size: 0,
@@ -217,10 +220,11 @@ pub fn CodeMap.add_look_alikes(edit self, group: Str) fails GroupError {
     return
   }
 
-  CodeMap { scheme, index, drops, .. } = take @reindexed(group)
+  CodeMap { scheme, index, drops, pairs, .. } = take @reindexed(group)
   @scheme = scheme
   @index = index
   @drops = drops
+  @pairs = pairs
 }
 
 // Stores every code again in a new map that has the group, which checks each against the older
@@ -284,7 +288,11 @@ fn CodeMap.store(edit self, code: Str, take value: T?) fails Refusal {
 
   if @refusal(code) is some(reason) { fail reason }
   symbols = @scheme.symbols(code)
-  if @scheme.is_typed { @drops.add(symbols) }
+  if @scheme.is_typed {
+    @drops.add(symbols)
+    @pairs.add(symbols)
+  }
+
   @index.add(symbols)
   @spellings.push(code)
   if value is not none { @size += 1 }
@@ -314,8 +322,8 @@ pub fn CodeMap.refusal(self, code: Str) -> Refusal? {
   }
 
   if not @scheme.is_typed { return none }
-  prove @keeps_distance(code) and can_search(@index, @drops, symbols, @scheme.min_distance)
-  rival = try oldest_confusable(@index, @drops, symbols, @scheme.min_distance)
+  prove @keeps_distance(code) and can_search(@index, @drops, @pairs, symbols, @scheme.min_distance)
+  rival = try oldest_confusable(@index, @drops, @pairs, symbols, @scheme.min_distance)
   :confusable(Rival { code: @spellings[rival], is_retired: @values[rival] is none })
 }
 

@@ -547,3 +547,23 @@ test "groups are listed in code point order, with no repeats" {
   map = CodeMap<Int>.new(length: 6, min_distance: 3, look_alikes: ["😀Ａ😀", "", "xx", "éZa"])
   expect map.look_alikes() == ["Zaé", "Ａ😀"]
 }
+
+fn look_up_invoice(reading: Str) -> Text { described(typed_map(["INV-123456"]).lookup(reading)) }
+
+test look_up_invoice {
+  "NIV-123456"  => "corrected INV-123456=1 [1]"
+  "IN-123456"   => "corrected INV-123456=1 [1]"
+  "INVV-123456" => "corrected INV-123456=1 [1]"
+  "INV1-23456"  => "corrected INV-123456=1 [1]"
+  "NIV-???456"  => "INV-123456=1 [1]"
+}
+
+test "slips in fixed text count, before and after a code in another format is stored" {
+  var map = typed_map(["INV-123456"])
+  expect map.refusal(each("NV-1234567", "NIV-1234X6"))
+    is :confusable(Rival { code: "INV-123456", .. })
+
+  map.insert("987654-RET", 2)
+  expect described(map.lookup(each("987654-RTE", "987654RET"))) == "corrected 987654-RET=2 [1]"
+  expect map.refusal("X987654-RE") is :confusable(Rival { code: "987654-RET", .. })
+}

@@ -12,6 +12,16 @@ pub spec fn explains_swap(code: [Symbol], other: [Symbol], at: Int) -> Bool {
   0 <= at < code.size - 1 and explains(other, with_swap(code, at), 3)
 }
 
+// The swap changes the code, and the other code explains it and has the two symbols as it left
+// them.
+pub spec fn shares_swap(code: [Symbol], other: [Symbol], at: Int) -> Bool {
+  explains_swap(code, other, at)
+    and at + 1 < other.size
+    and code[at] != code[at + 1]
+    and other[at] == code[at + 1]
+    and other[at + 1] == code[at]
+}
+
 pub spec fn explains_own_slip(code: [Symbol], other: [Symbol], min_distance: Int) -> Bool {
   (any at in 0..code.size { explains_drop(code, other, at) })
     or (min_distance < 5 and any at in 0..code.size - 1 { explains_swap(code, other, at) })

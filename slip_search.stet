@@ -2,9 +2,11 @@
 import ./distance { Symbol, is_readable, unreadable_symbols, wrong_symbols }
 import ./drops { Drops }
 import ./index { Index, is_increasing }
+import ./pairs { Pairs }
 import ./slips {
   are_confusable, count_typed_wrong, explains, explains_drop, explains_swap, is_slip, is_slip_at,
-  own_slips_suffice, short_slip_is_a_drop, shortened, swap_is_two_wrong, swapped, undo_slip,
+  own_slips_suffice, shares_swap, short_slip_is_a_drop, shortened, swap_is_two_wrong, swapped,
+  undo_slip,
 }
 
 // Returns the ids of the codes that the reading is one typing slip from, in increasing order.
@@ -36,11 +38,18 @@ pub fn find_slips(index: Index, reading: [Symbol]) -> List<Size> {
 // code has to be at least `min_distance` from them all.
 //
 // It's enough to try this code's own drops and swaps. Two codes that share an addition also share a
-// drop, and a swap in a stored code can as well be made in this one.
-pub fn oldest_confusable(index: Index, drops: Drops, code: [Symbol], min_distance: Size) -> Size? {
+// drop, and a swap in a stored code can as well be made in this one. A swap only has to be tried
+// if some stored code has those two symbols there, in that order.
+pub fn oldest_confusable(
+  index: Index,
+  drops: Drops,
+  pairs: Pairs,
+  code: [Symbol],
+  min_distance: Size,
+) -> Size? {
   require code.size == index.length()
   claim if result is some(id) { id < index.codes.size }
-  claim if can_search(index, drops, code, min_distance) {
+  claim if can_search(index, drops, pairs, code, min_distance) {
     (if result is some(id) { are_confusable(code, index.codes[id], min_distance) })
       and every older in 0..(result else index.codes.size) {
         not are_confusable(code, index.codes[older], min_distance)
@@ -52,9 +61,9 @@ pub fn oldest_confusable(index: Index, drops: Drops, code: [Symbol], min_distanc
   var found = find_explaining_drops(index, drops, code)
 
   // From a distance of 5, a swap can be corrected as two wrong symbols, so it's already safe.
-  if min_distance < 5 { found.append(find_explaining_swaps(index, code)) }
+  if min_distance < 5 { found.append(find_explaining_swaps(index, pairs, code)) }
 
-  prove if can_search(index, drops, code, min_distance) {
+  prove if can_search(index, drops, pairs, code, min_distance) {
     every id, other in index.codes { found.has(id) == are_confusable(code, other, min_distance) }
   } by {
     prove every id, other in index.codes {
@@ -109,17 +118,29 @@ fn find_explaining_drops(index: Index, drops: Drops, code: [Symbol]) -> List<Siz
   found
 }
 
-fn find_explaining_swaps(index: Index, code: [Symbol]) -> List<Size> {
+fn find_explaining_swaps(index: Index, pairs: Pairs, code: [Symbol]) -> List<Size> {
   require code.size == index.length()
   claim every id in result { id < index.codes.size }
   claim every id, other in index.codes {
-    result.has(id) == any at in 0..code.size - 1 { explains_swap(code, other, at) }
+    if result.has(id) {
+      any at in 0..code.size - 1 { explains_swap(code, other, at) }
+    }
+  }
+
+  claim every id, other in index.codes {
+    if pairs.covers(other) and any at in 0..code.size - 1 { shares_swap(code, other, at) } {
+      result.has(id)
+    }
   }
 
   claim if is_readable(code) and index.segment_count() >= 3 { Index.scan never called }
 
   var found = List<Size>()
-  for at in 0..code.size - 1 { found.append(find_one_off(index, swapped(code, at))) }
+  for at in 0..code.size - 1 {
+    if code[at] != code[at + 1] and pairs.may_have(at, code[at + 1], code[at]) {
+      found.append(find_one_off(index, swapped(code, at)))
+    }
+  }
 
   found
 }
@@ -147,9 +168,18 @@ fn find_one_off(index: Index, reading: [Symbol]) -> List<Size> {
   found
 }
 
-// The code keeps its distance from the stored ones, and their drops are all known.
-pub spec fn can_search(index: Index, drops: Drops, code: [Symbol], min_distance: Int) -> Bool {
+// The code keeps its distance from the stored ones, and their drops and pairs are all known.
+pub spec fn can_search(
+  index: Index,
+  drops: Drops,
+  pairs: Pairs,
+  code: [Symbol],
+  min_distance: Int,
+) -> Bool {
   is_readable(code) and min_distance >= 3 and every other in index.codes {
-    is_readable(other) and drops.covers(other) and wrong_symbols(code, other) >= min_distance
+    is_readable(other)
+      and drops.covers(other)
+      and pairs.covers(other)
+      and wrong_symbols(code, other) >= min_distance
   }
 }

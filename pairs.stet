@@ -1,0 +1,40 @@
+// Remembers which two symbols stand side by side in the stored codes, at each position.
+//
+// A swap in a code's fixed text makes a pair that no stored code has there, so it needs no search.
+import bitset { BitSet }
+import ./distance { Symbol }
+
+// Pairs may share a bit, so it can take one for a stored pair by mistake, but never misses one.
+pub type Pairs { bits_at: List<BitSet> }
+
+pub fn Pairs.new() -> Pairs { Pairs { bits_at: [] } }
+
+pub fn Pairs.add(edit self, code: [Symbol]) {
+  claim @covers(code) and @keeps(old self)
+
+  @bits_at.grow_to(code.size, BitSet())
+  for at in 0..code.size - 1 { @bits_at[at].add(bit_of(code[at], code[at + 1])) }
+}
+
+// Whether a stored code may have `first` at this position, and `second` at the next.
+pub fn Pairs.may_have(self, at: Size, first: Symbol, second: Symbol) -> Bool {
+  at < @bits_at.size and @bits_at[at].has(bit_of(first, second))
+}
+
+fn bit_of(first: Symbol, second: Symbol) -> Size { (37 * Int(first) + second) % 1024 }
+
+// The claims above are written in terms of these definitions.
+
+pub spec fn Pairs.covers(self, code: [Symbol]) -> Bool {
+  every at in 0..code.size - 1 {
+    at < @bits_at.size and @bits_at[at].has(bit_of(code[at], code[at + 1]))
+  }
+}
+
+pub spec fn Pairs.keeps(self, before: Pairs) -> Bool {
+  before.bits_at.size <= @bits_at.size and every at, bits in before.bits_at {
+    every bit: Int {
+      if bits.has(bit) { @bits_at[at].has(bit) }
+    }
+  }
+}
