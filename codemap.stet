@@ -289,7 +289,7 @@ fn CodeMap.store(edit self, code: Str, take value: T?) fails Refusal {
   if @refusal(code) is some(reason) { fail reason }
   symbols = @scheme.symbols(code)
   if @scheme.is_typed {
-    @drops.add(symbols)
+    @drops.add(symbols, older: @index.codes)
     @pairs.add(symbols)
   }
 

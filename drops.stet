@@ -3,50 +3,110 @@
 // To find the codes that a short reading was dropped from takes a search for every position. A new
 // code has as many drops, so this saves a number of searches that's the square of the length.
 import ./distance { Symbol }
-import ./slips { shortened }
+import ./fixed_text { FixedText }
 
 // It keeps only hashes, so it can take a reading for a drop by mistake, but never misses one.
-pub type Drops { hashes: Set<u64> }
+//
+// A hash leaves out the fixed text. So all of a code's drops in one stretch of that text have the
+// same hash, and take the room and the time of one.
+pub type Drops { hashes: Set<u64>, fixed_text: FixedText }
 
-pub fn Drops.new() -> Drops { Drops { hashes: Set() } }
+pub fn Drops.new() -> Drops { Drops { hashes: Set(), fixed_text: FixedText.empty() } }
 
-pub fn Drops.add(edit self, code: [Symbol]) {
+// Adds a code's drops. `older` has all the codes that were added before it.
+pub fn Drops.add(edit self, code: [Symbol], older: [List<Symbol>]) {
+  proved require every other in older { other.size == code.size }
+  claim @covers(code)
+  claim every other in older {
+    if (old self).covers(other) { @covers(other) }
+  }
+
+  // Doing this each time that the size doubles adds only a constant cost to the average insert.
+  if older.size.count_ones() == 1 {
+    fixed_text = FixedText.of(code.size, older)
+    if fixed_text != @fixed_text {
+      @fixed_text = fixed_text
+      @hashes.clear()
+      for other in older { @add_hashes(other) }
+    }
+  }
+
+  @add_hashes(code)
+}
+
+fn Drops.add_hashes(edit self, code: [Symbol]) {
   claim @covers(code) and @keeps(old self)
 
-  for at in 0..code.size { @hashes.add(hash(shortened(code, at))) }
+  hashes = drop_hashes(@fixed_text, code)
+  for at, hash in hashes {
+    if at == 0 or hash != hashes[at - 1] { @hashes.add(hash) }
+  }
 }
 
-pub fn Drops.may_have(self, reading: [Symbol]) -> Bool {
-  claim result == @has_hash_of(reading)
+// Says for each position whether dropping it may leave the same as a drop of a stored code does.
+pub fn Drops.may_share(self, code: [Symbol]) -> List<Bool> {
+  claim result.size == code.size
+  claim every at in 0..code.size { result[at] == @has_hash_of(code.without(at)) }
 
-  @hashes.has(hash(reading))
+  hashes = drop_hashes(@fixed_text, code)
+  var shared = List.filled(code.size, false)
+  for at, hash in hashes {
+    shared[at] = if at > 0 and hash == hashes[at - 1] { shared[at - 1] } else { @hashes.has(hash) }
+  }
+
+  shared
 }
 
-fn hash(symbols: [Symbol]) -> u64 {
-  claim result == hash_of(symbols)
+// Returns the hash of each of the code's drops. Each differs from the one before in one position.
+fn drop_hashes(fixed_text: FixedText, code: [Symbol]) -> List<u64> {
+  claim result.size == code.size
+  claim every at in 0..code.size { result[at] == hash_of(fixed_text, code.without(at)) }
 
-  var total: u64 = 0
-  for symbol in symbols { total = mix(total, symbol) }
-  total
+  var hash: u64 = 0
+  for at in 0..code.size - 1 { hash = hash +% term(fixed_text, at, code[at + 1]) }
+
+  var hashes = List.filled(code.size, hash)
+  for at in 0..code.size - 1 {
+    hash = hash -% term(fixed_text, at, code[at + 1]) +% term(fixed_text, at, code[at])
+    hashes[at + 1] = hash
+  }
+
+  hashes
 }
 
-fn mix(total: u64, symbol: Symbol) -> u64 { total *% 0x9e37_79b9_7f4a_7c15 +% u64(symbol) }
+// What a symbol adds to a drop's hash. In the code, it was at this position or at the next.
+fn term(fixed_text: FixedText, at: Size, symbol: Symbol) -> u64 {
+  if fixed_text.has(at, symbol) or fixed_text.has(at + 1, symbol) { return 0 }
+  scrambled(scrambled((u64(at + 1) <<% 32) | u64(symbol)))
+}
+
+fn scrambled(bits: u64) -> u64 {
+  product = bits *% 0x9e37_79b9_7f4a_7c15
+  product ^ (product >> 32)
+}
 
 // The claims above are written in terms of these definitions.
 
-spec fn hash_of(symbols: [Symbol]) -> u64 {
-  last = symbols.last() else return 0
-  mix(hash_of(symbols[..symbols.size - 1]), last)
+spec fn hash_of(fixed_text: FixedText, reading: [Symbol]) -> u64 {
+  hash_before(fixed_text, reading, reading.size)
 }
 
-pub spec fn Drops.has_hash_of(self, reading: [Symbol]) -> Bool { @hashes.has(hash_of(reading)) }
+spec fn hash_before(fixed_text: FixedText, reading: [Symbol], end: Int) -> u64 {
+  if end <= 0 or end > reading.size { return 0 }
+  at = Size.of(end - 1) else return 0
+  hash_before(fixed_text, reading, end - 1) +% term(fixed_text, at, reading[at])
+}
+
+pub spec fn Drops.has_hash_of(self, reading: [Symbol]) -> Bool {
+  @hashes.has(hash_of(@fixed_text, reading))
+}
 
 pub spec fn Drops.covers(self, code: [Symbol]) -> Bool {
   every at in 0..code.size { @has_hash_of(code.without(at)) }
 }
 
-pub spec fn Drops.keeps(self, before: Drops) -> Bool {
-  every each: u64 {
+spec fn Drops.keeps(self, before: Drops) -> Bool {
+  identical(@fixed_text, before.fixed_text) and every each: u64 {
     if before.hashes.has(each) { @hashes.has(each) }
   }
 }

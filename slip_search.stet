@@ -86,6 +86,7 @@ fn find_explaining_drops(index: Index, drops: Drops, code: [Symbol]) -> List<Siz
 
   claim if is_readable(code) and index.segment_count() >= 3 { Index.scan never called }
 
+  may_share = drops.may_share(code)
   var found = List<Size>()
   for at in 0..code.size {
     invariant every id, other in index.codes {
@@ -100,19 +101,18 @@ fn find_explaining_drops(index: Index, drops: Drops, code: [Symbol]) -> List<Siz
       continue
     }
 
-    reading = shortened(code, at)
     prove every other in index.codes {
       if is_readable(code)
           and code.size == other.size
           and drops.covers(other)
           and explains_drop(code, other, at) {
-        drops.has_hash_of(reading)
+        may_share[at]
       }
     } by {
-      short_slip_is_a_drop(reading, other)
+      short_slip_is_a_drop(code.without(at), other)
     }
 
-    if drops.may_have(reading) { found.append(find_slips(index, reading)) }
+    if may_share[at] { found.append(find_slips(index, shortened(code, at))) }
   }
 
   found
