@@ -138,6 +138,17 @@ fn fill_with_drawn_text(count: Size, seed: Int, typed: Bool, has_text: Bool) {
   }
 }
 
+// Fills a map with codes that have the long text as a prefix, and may look one up with its fourth
+// to sixth characters unreadable.
+fn run_with_smudged_text(count: Size, typed: Bool, looks_up: Bool) {
+  map = filled("{long_text}##########", count, typed)
+  code = map.entries()[count / 2].code
+  if looks_up {
+    found = map.lookup("{code[..3]}???{code[6..]}")
+    expect found is :candidates(_) and leads_to(found, count / 2)
+  }
+}
+
 fn is_accepted(edit map: CodeMap<Int>, code: Str) -> Bool {
   map.insert(code, 0) catch _ { return false }
   true

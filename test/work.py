@@ -9,6 +9,7 @@ import sys
 SMALL, LARGE = 300, 9600  # Neither is just below a power of two, where an insert is slow.
 MAX_GROWTH = 4            # A scan's work would grow about 32 times.
 MAX_GROUP_COST = 1.25
+MAX_SMUDGE_COST = 4       # Against the same lookup in a map that isn't typed.
 MAX_TEXT_COST = 1.25      # Against what the same fixed text costs a map that isn't typed.
 
 
@@ -86,3 +87,11 @@ too_slow = slowed_by_fixed_text("long text, is_prefix", "fill_with_long_text", "
 too_slow += slowed_by_fixed_text("drawn text, seed", "fill_with_drawn_text", "each(0..40)")
 if too_slow:
     sys.exit(f"fixed text slows a typed map far more than an untyped one, for {too_slow}")
+
+untyped, untyped_and_lookup, typed, typed_and_lookup = work_of(
+    f"run_with_smudged_text({LARGE}, each(false, true), each(false, true))"
+).values()
+times = (typed_and_lookup - typed) / (untyped_and_lookup - untyped)
+print(f"a smudge in fixed text: {times:.1f} times the work if typed")
+if times > MAX_SMUDGE_COST:
+    sys.exit(f"a smudge in fixed text: more than {MAX_SMUDGE_COST} times the work if typed")
