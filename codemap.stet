@@ -416,6 +416,10 @@ pub fn CodeMap.lookup(self, reading: Str) -> Lookup<T> {
   // It uses the index, unless more than half the minimum distance is unreadable.
   claim before Index.scan { 2 * @unread_in(reading) > @scheme.min_distance }
 
+  // However much is unreadable, it goes through all the codes once at most, and once more for
+  // slips.
+  claim Index.scan.calls.size <= if @scheme.is_typed { 2 } else { 1 }
+
   symbols = @scheme.symbols(reading)
   unread = count_unreadable(symbols)
   slipped = @slipped(symbols)

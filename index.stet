@@ -120,6 +120,7 @@ pub fn Index.within(self, reading: [Symbol], max_wrong: Size) -> List<Size> {
 
   // It only falls back on a scan if there's enough damage to spoil every segment.
   claim before Index.scan { max_wrong + unreadable_symbols(reading) >= @segment_count() }
+  claim Index.scan.calls.size <= 1
 
   segments = @layout.split(reading)
   readable = @readable_by_rarity(segments)

@@ -16,6 +16,7 @@ pub fn find_slips(index: Index, reading: [Symbol]) -> List<Size> {
 
   // A dropped character spoils one segment, as an unreadable position does.
   claim before Index.scan { unreadable_symbols(reading) + 1 >= index.segment_count() }
+  claim Index.scan.calls.size <= 1
 
   var found = List<Size>()
   for at in 0..index.length() + 1 {
