@@ -122,9 +122,21 @@ pub fn Index.within(self, reading: [Symbol], max_wrong: Size) -> List<Size> {
   claim before Index.scan { max_wrong + unreadable_symbols(reading) >= @segment_count() }
   claim Index.scan.calls.size <= 1
 
+  @search(reading, max_wrong) else @scan(code => count_wrong(reading, code) <= max_wrong)
+}
+
+// Does the job of `within` if it can without a scan, and otherwise returns none.
+pub fn Index.search(self, reading: [Symbol], max_wrong: Size) -> List<Size>? {
+  require reading.size == @length()
+  claim if result is some(ids) {
+    @lists_within(ids, reading, max_wrong)
+  } else {
+    max_wrong + unreadable_symbols(reading) >= @segment_count()
+  }
+
   segments = @layout.split(reading)
   readable = @readable_by_rarity(segments)
-  if readable.size <= max_wrong { return @scan(reading, max_wrong) }
+  if readable.size <= max_wrong { return none }
 
   chosen = readable[..max_wrong + 1]
   sketch = Sketch.new(@lanes, reading)
@@ -201,14 +213,14 @@ fn Index.bucket(self, hash: u64) -> [Posting] {
   if @buckets.get(hash) is some(postings) { postings } else { [] }
 }
 
-// Does the job of `within` by looking at every code.
-fn Index.scan(self, reading: [Symbol], max_wrong: Size) -> List<Size> {
-  require reading.size == @length()
-  claim @lists_within(result, reading, max_wrong)
+// Looks at every code, and returns the ids of those that are wanted, in increasing order.
+pub fn Index.scan(self, is_wanted: pure fn([Symbol]) -> Bool) -> List<Size> {
+  claim is_increasing(result) and every id in result { id < @codes.size }
+  claim every id, code in @codes { result.has(id) == is_wanted(code) }
 
   var found = List<Size>()
   for id, code in @codes {
-    if count_wrong(reading, code) <= max_wrong { found.push(id) }
+    if is_wanted(code) { found.push(id) }
   }
 
   found

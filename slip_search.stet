@@ -4,9 +4,9 @@ import ./drops { Drops }
 import ./index { Index, is_increasing }
 import ./pairs { Pairs }
 import ./slips {
-  are_confusable, count_typed_wrong, explains, explains_drop, explains_swap, is_slip, is_slip_at,
-  own_slips_suffice, shares_swap, short_slip_is_a_drop, shortened, swap_is_two_wrong, swapped,
-  undo_slip,
+  are_confusable, count_typed_wrong, explains, explains_drop, explains_swap, has_slip, is_slip,
+  is_slip_at, own_slips_suffice, shares_swap, short_slip_is_a_drop, shortened, swap_is_two_wrong,
+  swapped, undo_slip,
 }
 
 // Returns the ids of the codes that the reading is one typing slip from, in increasing order.
@@ -26,7 +26,9 @@ pub fn find_slips(index: Index, reading: [Symbol]) -> List<Size> {
     }
 
     if undo_slip(reading, index.length(), at) is some(undone) {
-      found.append(index.within(undone, 0))
+      // If one position takes a scan, many may, so a single scan does the job for them all.
+      fitting = index.search(undone, 0) else return index.scan(code => has_slip(reading, code))
+      found.append(fitting)
     }
   }
 

@@ -1,3 +1,4 @@
+import random
 import ./distance { unreadable }
 
 fn symbols(text: Str) -> List<Symbol> {
@@ -28,4 +29,21 @@ test slips_among_three {
   "AB"     => []
   "ABCDXX" => []
   ""       => []
+}
+
+// Many of these readings have too many marks for the index, so they're compared with each code.
+test "a smudged reading gets the codes that undoing some slip fits" (seed: u64) {
+  var rng = random.new(seed)
+  length = 3 + rng.below(6)
+  var index = Index.new(length, segment_count: 3)
+  for _ in 0..40 { index.add(List.filled_by(length, _ => u32(rng.below(3)))) }
+  for _ in 0..20 {
+    reading = List.filled_by(length - 2 + rng.below(5), _ => [0, 1, unreadable][rng.below(3)])
+    var expected = Set<Size>()
+    for at in 0..=length {
+      if undo_slip(reading, length, at) is some(undone) { expected.extend(index.within(undone, 0)) }
+    }
+
+    expect find_slips(index, reading) == expected.keys().sorted()
+  }
 }

@@ -50,6 +50,50 @@ pub fn undo_slip(reading: [Symbol], length: Size, at: Size) -> List<Symbol>? {
   widened
 }
 
+// Whether the reading is one typing slip from the code. It has to fit on both sides of the slip.
+pub fn has_slip(reading: [Symbol], code: [Symbol]) -> Bool {
+  claim result == is_slip(reading, code)
+
+  // This is quicker, and rules out nearly every code.
+  if reading.size == code.size and count_wrong(reading, code) > 2 {
+    proof swap_is_two_wrong(reading, code)
+    return false
+  }
+
+  (head, tail) = (fitting_head(reading, code), fitting_tail(reading, code))
+  if reading.size + 1 == code.size { return head + tail >= reading.size }
+  if reading.size == code.size + 1 { return head + tail >= code.size }
+  if reading.size != code.size { return false }
+
+  for at in max(code.size - tail - 2, 0)..min(head + 1, code.size - 1) {
+    if may_be(reading[at], code[at + 1]) and may_be(reading[at + 1], code[at]) { return true }
+  }
+
+  false
+}
+
+// How many of the reading's symbols fit the code, from the start.
+fn fitting_head(reading: [Symbol], code: [Symbol]) -> Size {
+  limit = min(reading.size, code.size)
+  for at in 0..limit {
+    if not may_be(reading[at], code[at]) { return at }
+  }
+
+  limit
+}
+
+// How many fit from the end, if the two ends are lined up.
+fn fitting_tail(reading: [Symbol], code: [Symbol]) -> Size {
+  limit = min(reading.size, code.size)
+  for back in 0..limit {
+    if not may_be(reading[reading.size - 1 - back], code[code.size - 1 - back]) { return back }
+  }
+
+  limit
+}
+
+fn may_be(seen: Symbol, actual: Symbol) -> Bool { seen == actual or seen == unreadable }
+
 // Counts the wrong symbols as a typed map reports them, where a lone swap counts as one.
 pub fn count_typed_wrong(reading: [Symbol], code: [Symbol]) -> Size {
   require reading.size == code.size
