@@ -63,10 +63,20 @@ fn drop_hashes(fixed_text: FixedText, code: [Symbol]) -> List<u64> {
   claim every at in 0..code.size { result[at] == hash_of(fixed_text, code.without(at)) }
 
   var hash: u64 = 0
-  for at in 0..code.size - 1 { hash = hash +% term(fixed_text, at, code[at + 1]) }
+  for at in 0..code.size - 1 {
+    invariant code.is_empty() or hash == u64.wrap(sum_before(fixed_text, code.without(0), at))
+
+    hash = hash +% term(fixed_text, at, code[at + 1])
+  }
 
   var hashes = List.filled(code.size, hash)
   for at in 0..code.size - 1 {
+    invariant code.is_empty() or hash == hash_of(fixed_text, code.without(at))
+    invariant every done in 0..min(at + 1, code.size) {
+      hashes[done] == hash_of(fixed_text, code.without(done))
+    }
+
+    proof one_term_changes(fixed_text, code.without(at), code.without(at + 1), at, code.size - 1)
     hash = hash -% term(fixed_text, at, code[at + 1]) +% term(fixed_text, at, code[at])
     hashes[at + 1] = hash
   }
@@ -85,16 +95,38 @@ fn scrambled(bits: u64) -> u64 {
   product ^ (product >> 32)
 }
 
+// If two readings differ in just one position, their sums differ in just that term.
+proof fn one_term_changes(fixed_text: FixedText, a: [Symbol], b: [Symbol], at: Size, end: Int) {
+  require at < a.size == b.size, 0 <= end <= a.size
+  require every other in 0..a.size { other == at or a[other] == b[other] }
+  claim sum_before(fixed_text, b, end) - sum_before(fixed_text, a, end)
+    == if end <= at {
+      0
+    } else {
+      term_of(fixed_text, at, b[at]) - term_of(fixed_text, at, a[at])
+    }
+
+  decreases end
+
+  if end > 0 { one_term_changes(fixed_text, a, b, at, end - 1) }
+}
+
 // The claims above are written in terms of these definitions.
 
 spec fn hash_of(fixed_text: FixedText, reading: [Symbol]) -> u64 {
-  hash_before(fixed_text, reading, reading.size)
+  u64.wrap(sum_before(fixed_text, reading, reading.size))
 }
 
-spec fn hash_before(fixed_text: FixedText, reading: [Symbol], end: Int) -> u64 {
+// The sum of the terms for the positions before `end`.
+spec fn sum_before(fixed_text: FixedText, reading: [Symbol], end: Int) -> Int {
   if end <= 0 or end > reading.size { return 0 }
-  at = Size.of(end - 1) else return 0
-  hash_before(fixed_text, reading, end - 1) +% term(fixed_text, at, reading[at])
+  sum_before(fixed_text, reading, end - 1) + term_of(fixed_text, end - 1, reading[end - 1])
+}
+
+// No proof depends on how a term is worked out, and looking into that slows them down.
+spec fn term_of(fixed_text: FixedText, at: Int, symbol: Symbol) -> Int {
+  opaque
+  if Size.of(at) is some(position) { Int(term(fixed_text, position, symbol)) } else { 0 }
 }
 
 pub spec fn Drops.has_hash_of(self, reading: [Symbol]) -> Bool {

@@ -14,7 +14,14 @@ pub fn FixedText.empty() -> FixedText { FixedText { symbols: [] } }
 pub fn FixedText.of(length: Size, codes: [List<Symbol>]) -> FixedText {
   proved require every code in codes { code.size == length }
 
-  sample = codes.chunks(codes.size / sample_size + 1).filter_map(chunk => chunk.last())
+  var sample = List<[Symbol]>()
+  stride = codes.size / sample_size + 1
+  for id in stride / 2..codes.size by stride {
+    invariant every code in sample { code.size == length }
+
+    sample.push(codes[id])
+  }
+
   common = List.filled_by(length, at => majority(sample.map(code => code[at])) else unreadable)
   common_count = length - count_unreadable(common)
   usual = sample.filter(code => 2 * count_wrong(common, code) <= common_count)
@@ -32,6 +39,6 @@ fn majority(take symbols: List<Symbol>) -> Symbol? {
   if 2 * symbols.count(symbol => symbol == middle) > symbols.size { middle } else { none }
 }
 
-pub fn FixedText.has(self, at: Size, symbol: Symbol) -> Bool {
-  at < @symbols.size and @symbols[at] == symbol
+pub fn FixedText.has(self, at: Int, symbol: Symbol) -> Bool {
+  0 <= at < @symbols.size and @symbols[at] == symbol
 }

@@ -122,7 +122,10 @@ pub fn Index.within(self, reading: [Symbol], max_wrong: Size) -> List<Size> {
   claim before Index.scan { max_wrong + unreadable_symbols(reading) >= @segment_count() }
   claim Index.scan.calls.size <= 1
 
-  @search(reading, max_wrong) else @scan(code => count_wrong(reading, code) <= max_wrong)
+  if @search(reading, max_wrong) is some(ids) { return ids }
+
+  // The sizes are always equal, but an importer can't prove that in a closure (slow/import.sh).
+  @scan(code => code.size == reading.size and count_wrong(reading, code) <= max_wrong)
 }
 
 // Does the job of `within` if it can without a scan, and otherwise returns none.

@@ -52,6 +52,48 @@ pub proof fn own_slips_suffice(code: [Symbol], other: [Symbol], min_distance: In
   }
 }
 
+// A code that explains a swap, but doesn't have its two symbols, is two overlapping swaps away.
+// That moves one symbol by two places, so the codes share a drop too.
+pub proof fn other_swaps_are_drops(code: [Symbol], other: [Symbol], at: Int) {
+  require code.size == other.size, is_readable(code), is_readable(other)
+  require wrong_symbols(code, other) >= 3, explains_swap(code, other, at)
+  claim shares_swap(code, other, at)
+    or explains_drop(code, other, at)
+    or explains_drop(code, other, at + 1)
+
+  reading = with_swap(code, at)
+  swap_is_two_wrong(reading, other)
+  prove if code[at] == code[at + 1] { reading == code }
+  swap_mends_two_at_most(code, other, at, code.size)
+  prove every second in 0..=other.size {
+    if is_slip_at(reading, other, second) {
+      shares_swap(code, other, at)
+        or explains_drop(code, other, at)
+        or explains_drop(code, other, at + 1)
+    }
+  } by {
+    if second == at {
+      prove code == other
+    } else if second == at + 1 {
+      prove is_slip_at(code.without(at), other, at + 2)
+    } else if second == at - 1 {
+      prove is_slip_at(code.without(at + 1), other, at - 1)
+    }
+  }
+}
+
+// A swap only lowers the wrong symbols where it brings the other code's own.
+proof fn swap_mends_two_at_most(code: [Symbol], other: [Symbol], at: Int, end: Int) {
+  require code.size == other.size, is_readable(code), 0 <= at < code.size - 1, 0 <= end <= code.size
+  claim wrong_before(code, other, end)
+    <= wrong_before(with_swap(code, at), other, end)
+      + Int(at < end and other[at] == code[at + 1])
+      + Int(at + 1 < end and other[at + 1] == code[at])
+  decreases end
+
+  if end > 0 { swap_mends_two_at_most(code, other, at, end - 1) }
+}
+
 pub proof fn shared_reading_confuses(
   reading: [Symbol],
   a: [Symbol],

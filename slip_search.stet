@@ -5,8 +5,8 @@ import ./index { Index, is_increasing }
 import ./pairs { Pairs }
 import ./slips {
   are_confusable, count_typed_wrong, explains, explains_drop, explains_swap, has_slip, is_slip,
-  is_slip_at, own_slips_suffice, shares_swap, short_slip_is_a_drop, shortened, swap_is_two_wrong,
-  swapped, undo_slip,
+  is_slip_at, other_swaps_are_drops, own_slips_suffice, shares_swap, short_slip_is_a_drop,
+  shortened, swap_is_two_wrong, swapped, undo_slip,
 }
 
 // Returns the ids of the codes that the reading is one typing slip from, in increasing order.
@@ -73,6 +73,11 @@ pub fn oldest_confusable(
       found.has(id) == are_confusable(code, other, min_distance)
     } by {
       own_slips_suffice(code, other, min_distance)
+      prove every at in 0..code.size - 1 {
+        if explains_swap(code, other, at) and min_distance < 5 { found.has(id) }
+      } by {
+        other_swaps_are_drops(code, other, at)
+      }
     }
   }
 
