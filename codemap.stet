@@ -22,8 +22,6 @@ import ./slips {
   smudged_swap_confuses,
 }
 
-pub type SchemeError = scheme.SchemeError
-
 // A code has the same position, its id, in `spellings`, `values` and the index.
 pub type CodeMap<T: Owned> {
   scheme: Scheme,
@@ -59,6 +57,9 @@ pub type CodeMap<T: Owned> {
 
   // Only a lookup ever scans all the codes.
   claim every pub method except [get, lookup] { Index.scan never called }
+
+// Why a map couldn't be made.
+pub type SchemeError = distance_out_of_range | mark_is_look_alike | distance_too_small_for_typing
 
 // Why a code can't be stored.
 pub type Refusal = wrong_length(WrongLength) | unreadable | too_close(Neighbor) | confusable(Rival)
@@ -107,6 +108,17 @@ pub data Candidate<T: Owned> { code: Str, value: read T?, wrong: Size }
 
 // A stored code, whose value is none if it's retired.
 pub data Entry<T: Owned> { code: Str, value: read T? }
+
+pub SchemeError is Shown {
+  fn text(self) -> Text {
+    match self {
+      :distance_out_of_range => "the minimum distance has to be from 1 to the length of a code"
+      :mark_is_look_alike => "the mark for an unreadable position can't be a look-alike"
+      :distance_too_small_for_typing =>
+        "a typed map needs a minimum distance of at least 3, since a swap changes 2 positions"
+    }
+  }
+}
 
 pub WrongLength is Shown {
   fn text(self) -> Text {

@@ -1,4 +1,5 @@
 // The settings that all of a map's codes share, and how they turn text into symbols.
+import ./codemap { SchemeError }
 import ./distance { Symbol, unreadable }
 import ./look_alikes { LookAlikes, characters_of, follows_one_more, is_undeclared }
 
@@ -9,20 +10,6 @@ pub type Scheme {
   look_alikes: LookAlikes,
   unreadable_mark: Char,
 } where 1 <= min_distance <= length and (min_distance >= 3 or not is_typed)
-
-// Why a map couldn't be made.
-pub type SchemeError = distance_out_of_range | mark_is_look_alike | distance_too_small_for_typing
-
-pub SchemeError is Shown {
-  fn text(self) -> Text {
-    match self {
-      :distance_out_of_range => "the minimum distance has to be from 1 to the length of a code"
-      :mark_is_look_alike => "the mark for an unreadable position can't be a look-alike"
-      :distance_too_small_for_typing =>
-        "a typed map needs a minimum distance of at least 3, since a swap changes 2 positions"
-    }
-  }
-}
 
 pub fn Scheme.new(
   length: Size,
