@@ -50,6 +50,16 @@ test "a refusal says what's wrong" {
   expect refusal_text(parts(), "CAABBB") == "the code differs from AAABBB in only 1 position"
 }
 
+test "a message writes each large number with commas" {
+  var map = CodeMap<Int>.new(length: 1025, min_distance: 1025)
+  expect refusal_text(map, "A".repeat(1024)) == "the code has 1,024 symbols, not 1,025"
+  expect described(map.lookup("A")) == "the code has 1 symbol, not 1,025"
+
+  map.insert("A".repeat(1025), 1)
+  expect refusal_text(map, "A".pad_end(1025, 'B')) is some(text)
+    and text.ends_with("in only 1,024 positions")
+}
+
 // Writes a lookup's result on one line, with each code's count of wrong symbols in brackets.
 fn described<T: Owned + Shown>(found: Lookup<T>) -> Text {
   match found {
