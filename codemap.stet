@@ -122,7 +122,7 @@ pub SchemeError is Shown {
 
 pub WrongLength is Shown {
   fn text(self) -> Text {
-    "the code has {@found.with_noun("symbol", "symbols")}, not {@expected}"
+    "the code has {@found.with_noun("symbol", "symbols")}, not {@expected.with_commas()}"
   }
 }
 
