@@ -225,10 +225,16 @@ About adding look-alikes:
 - If a code explained a reading before, the reading still gets that code's entry, or `:retired`. If
   it has unreadable positions, it may get a list of candidates that has the code instead.
 
+About listing look-alikes:
+- Each listed group has at least two characters, and just those that are like its first. Every
+  character that's like another is in one. A map that's made with the list has the very same
+  characters alike.
+
 About how calls run:
 - No call panics, though one can run out of memory.
 - Every search uses the index (see Speed), except perhaps a lookup whose unreadable positions are
   more than half the minimum distance. That doesn't limit how many codes a search compares.
+- A lookup scans all the codes at most once, or twice in a typed map.
 
 The proofs cover the index too, and are checked for maps of Int values. A program that imports the
 package proves again that it can't panic with its own types, which takes about a minute at first.
@@ -244,6 +250,12 @@ These are only tested:
   compared on every code and reading in small maps, and with a plain model.
 - That adding a group to a typed map takes at most 1.25 times the work of filling it, and that a
   lookup then takes at most 1.25 times the work that it did before.
+- That a map that's saved and loaded accepts every entry and gives the same answers. This is
+  compared with a plain model that's never saved. So are the order of the listed groups and their
+  characters, and that none is repeated.
+- That 42 characters of fixed text, anywhere in the codes, multiply the work of filling a typed map
+  by at most 1.25 times as much as an untyped one's. And that with three marks in a long prefix, a
+  typed lookup takes at most 4 times the work of an untyped one.
 - The wording of messages, which reason is given for bad settings, and which pair is named if a
   group would make several clash.
 

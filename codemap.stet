@@ -370,7 +370,11 @@ pub fn CodeMap.entries(self) -> List<Entry<T>> {
 // Lists the groups of look-alikes, declared or added, in the form that `new` takes. Save them with
 // the entries. Groups that have joined are listed as one. Each has at least two characters, in code
 // point order, and the groups are in the order of their first characters.
-pub fn CodeMap.look_alikes(self) -> List<Text> { @scheme.groups() }
+pub fn CodeMap.look_alikes(self) -> List<Text> {
+  claim @scheme.is_listed_in(result)
+
+  @scheme.groups()
+}
 
 // Works out which entry a typed or scanned code stands for.
 pub fn CodeMap.lookup(self, reading: Str) -> Lookup<T> {

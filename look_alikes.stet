@@ -27,11 +27,44 @@ pub fn LookAlikes.leader(self, character: Char) -> Char { @leaders.get(character
 // Lists the groups that have two characters or more. Each is in code point order, and they're in
 // the order of their first characters.
 pub fn LookAlikes.groups(self) -> List<Text> {
+  claim @is_listed_in(result)
+
   var members = @leaders.keys() + @leaders.values()
   members.sort()
   members.dedup()
-  groups = members.group_by(character => @leader(character)).values()
-  groups.filter(group => group.size >= 2).map(group => Text.from_chars(group))
+  prove every character: Char {
+    @leader(character) == character or (members.has(character) and members.has(@leader(character)))
+  }
+
+  by_leader = members.group_by(character => @leader(character))
+  prove every leader, group in by_leader {
+    every character: Char {
+      group.has(character) == (members.has(character) and @leader(character) == leader)
+    }
+  }
+
+  groups = by_leader.values().filter(group => group.size >= 2)
+  prove every group in groups { @is_whole(group) }
+  prove every a: Char {
+    every b: Char {
+      if a != b and @are_alike(a, b) {
+        any group in groups { group.has(a) and group.has(b) }
+      }
+    }
+  } by {
+    prove by_leader.get(@leader(a)) is some(group)
+      and group.has(a)
+      and group.has(b)
+      and group.size >= 2
+  }
+
+  groups.map(text_of)
+}
+
+fn text_of(characters: [Char]) -> Text {
+  claim characters_of(result) == characters
+
+  Text.from_chars(characters)
 }
 
 // Adds a group, which joins any earlier ones that it shares a character with.
@@ -81,6 +114,22 @@ pub proof fn follows_one_more(before: LookAlikes, after: LookAlikes, groups: [St
   }
 }
 
+// Look-alikes that are made from a listing are the same as those that were listed.
+pub proof fn listing_loses_nothing(saved: LookAlikes, groups: [Str], loaded: LookAlikes) {
+  require saved.is_listed_in(groups), loaded.follows(groups)
+  claim loaded.matches(saved)
+
+  prove every a: Char {
+    every b: Char { loaded.are_alike(a, b) == saved.are_alike(a, b) }
+  } by {
+    if groups.find_where(group => characters_of(group).has(a)) is some(own) {
+      prove no_group_straddles(groups, groups[own].char_list())
+    } else {
+      prove is_undeclared(groups, a)
+    }
+  }
+}
+
 // The claims above are written in terms of these definitions.
 
 pub spec fn characters_of(text: Str) -> [Char] { text.chars.remaining() }
@@ -98,6 +147,25 @@ pub spec fn LookAlikes.follows(self, groups: [Str]) -> Bool {
     and every side: List<Char> {
       if no_group_straddles(groups, side) { @separates(side) }
     }
+}
+
+// Each group has just the characters that are like its first, and any character that's like another
+// is in one of them.
+pub spec fn LookAlikes.is_listed_in(self, groups: [Str]) -> Bool {
+  (every group in groups { @is_whole(characters_of(group)) }) and every character: Char {
+    if is_undeclared(groups, character) { @is_alone(character) }
+  }
+}
+
+spec fn LookAlikes.is_whole(self, group: [Char]) -> Bool {
+  group.size >= 2
+    and every character: Char { group.has(character) == @are_alike(group[0], character) }
+}
+
+pub spec fn LookAlikes.matches(self, other: LookAlikes) -> Bool {
+  every a: Char {
+    every b: Char { @are_alike(a, b) == other.are_alike(a, b) }
+  }
 }
 
 pub spec fn is_undeclared(groups: [Str], character: Char) -> Bool {

@@ -1,7 +1,9 @@
 // The settings that all of a map's codes share, and how they turn text into symbols.
 import ./codemap { SchemeError }
 import ./distance { Symbol, unreadable }
-import ./look_alikes { LookAlikes, characters_of, follows_one_more, is_undeclared }
+import ./look_alikes {
+  LookAlikes, characters_of, follows_one_more, is_undeclared, listing_loses_nothing,
+}
 
 pub type Scheme {
   pub readonly length: Size,
@@ -42,7 +44,11 @@ pub fn Scheme.with_group(self, group: Str) -> Scheme {
   widened
 }
 
-pub fn Scheme.groups(self) -> List<Text> { @look_alikes.groups() }
+pub fn Scheme.groups(self) -> List<Text> {
+  claim @is_listed_in(result)
+
+  @look_alikes.groups()
+}
 
 // Returns a symbol for each character of the text. Look-alikes get the same one.
 pub fn Scheme.symbols(self, text: Str) -> List<Symbol> {
@@ -101,6 +107,16 @@ pub proof fn added_group_is_like_a_declared_one(
 
   follows_one_more(before.look_alikes, after.look_alikes, groups, group)
 }
+
+// Settings that are made with a scheme's listed groups have just that scheme's look-alikes.
+pub proof fn listed_groups_load(saved: Scheme, groups: [Str], loaded: Scheme) {
+  require saved.is_listed_in(groups), loaded.look_alikes.follows(groups)
+  claim loaded.look_alikes.matches(saved.look_alikes)
+
+  listing_loses_nothing(saved.look_alikes, groups, loaded.look_alikes)
+}
+
+pub spec fn Scheme.is_listed_in(self, groups: [Str]) -> Bool { @look_alikes.is_listed_in(groups) }
 
 pub spec fn Scheme.symbols_of(self, text: Str) -> [Symbol] {
   characters_of(text).map(character => @symbol(character))

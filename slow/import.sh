@@ -36,6 +36,9 @@ fn main() {
   if typed.lookup("1234S6") is :exact(found) { Console.print("{found.value.kilos}") }
   typed.insert_retired("123AB7")
   typed.add_look_alikes("67") catch problem { Console.print("{problem}") }
+
+  loaded = CodeMap<Parcel>.new(length: 6, min_distance: 3, look_alikes: typed.look_alikes())
+  Console.print(loaded.look_alikes().join(" "))
 }
 END
 
@@ -54,4 +57,5 @@ test "$(./program)" = "2.5
 4.5
 123456
 4.5
-the group would make 123456 and the retired code 123AB7 differ in only 2 positions"
+the group would make 123456 and the retired code 123AB7 differ in only 2 positions
+5S"
