@@ -71,14 +71,6 @@ pub proof fn other_swaps_are_drops(code: [Symbol], other: [Symbol], at: Int) {
         or explains_drop(code, other, at)
         or explains_drop(code, other, at + 1)
     }
-  } by {
-    if second == at {
-      prove code == other
-    } else if second == at + 1 {
-      prove is_slip_at(code.without(at), other, at + 2)
-    } else if second == at - 1 {
-      prove is_slip_at(code.without(at + 1), other, at - 1)
-    }
   }
 }
 

@@ -55,10 +55,7 @@ pub fn has_slip(reading: [Symbol], code: [Symbol]) -> Bool {
   claim result == is_slip(reading, code)
 
   // This is quicker, and rules out nearly every code.
-  if reading.size == code.size and count_wrong(reading, code) > 2 {
-    proof swap_is_two_wrong(reading, code)
-    return false
-  }
+  if reading.size == code.size and count_wrong(reading, code) > 2 { return false }
 
   (head, tail) = (fitting_head(reading, code), fitting_tail(reading, code))
   if reading.size + 1 == code.size { return head + tail >= reading.size }
