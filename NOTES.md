@@ -28,8 +28,8 @@ symbols, or, in a typed map, one that's one typing slip from it.
    positions are more than half the minimum distance. Even then, a lookup goes through all the codes
    at most once, and in a typed map once more.
 10. Fixed text in codes, a mix of formats or a change of format doesn't make a search go through
-    most of the map, as long as each format has enough positions that vary. Nor does fixed text slow the
-    filling of a typed map much more than that of any other.
+    most of the map, as long as each format has enough positions that vary. Nor does fixed text that
+    the codes share slow the filling of a typed map much more than that of any other.
 11. A group of look-alikes can be added just when it doesn't have the unreadable mark, and the
     stored codes would still keep rule 1. The map then answers every call as if it had been made
     with that group. There's no way to force a group that's refused.

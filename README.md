@@ -253,9 +253,10 @@ These are only tested:
 - That a map that's saved and loaded accepts every entry and gives the same answers. This is
   compared with a plain model that's never saved. So are the order of the listed groups and their
   characters, and that none is repeated.
-- That 42 characters of fixed text, anywhere in the codes, multiply the work of filling a typed map
-  by at most 1.25 times as much as an untyped one's. And that with three marks in a long prefix, a
-  typed lookup takes at most 4 times the work of an untyped one.
+- That 42 characters of fixed text, anywhere in the codes, slow the filling of a typed map at most
+  1.25 times as much as that of an untyped one, going by the work that's done.
+- That with three marks in a long prefix, a typed lookup takes at most 4 times the work of an
+  untyped one.
 - The wording of messages, which reason is given for bad settings, and which pair is named if a
   group would make several clash.
 
@@ -267,21 +268,36 @@ chosen again each time that the map doubles, or when new codes begin to share th
 That one insert takes longer.
 
 With a million random codes of 8 to 12 varying characters out of 32, at distances of 3 to 5, filling
-the map took 5 to 14 s and at most 400 MB, and a lookup took 1 to 12 µs. If unreadable positions
-touch about half the segments or more, the lookup compares every code, which took 10 to 17 ms. To
+the map took 4 to 13 s and at most 400 MB, and a lookup took 1 to 9 µs. If unreadable positions
+touch about half the segments or more, the lookup compares every code, which took 7 to 15 ms. To
 time your machine, build bench/main.stet in the same way as the demo, and give it a number of codes.
 
 The index helps less when a segment has few possible values, as with a small alphabet or a distance
 that's large for the length. Filling a large map then takes quadratic time. Trying 500,000 random
-codes of 12 digits at distance 5 took 14 s, and 20,000 of 64 bits at distance 16 took 8 s.
+codes of 12 digits at distance 5 took 15 s, and 20,000 of 64 bits at distance 16 took 8 s.
 
 A typed map searches the index once for each position where a slip could be, and keeps a hash of
-each code with each character dropped. With random codes of 10 characters out of 32 at distance 3,
-200,000 filled in 2 s, and a million in 12 s and 800 MB. A lookup took about 5 µs, with or without a
-slip. One that has to compare every code may do so once for each position. The time of an insert or
-a lookup grows as the square of the length, to about half a second at 10,000 characters.
+each code with each character dropped. An insert skips nearly all of that for fixed text. These are
+typed maps of random codes at distance 3, with and without a prefix of 42 characters:
+
+| Codes | Filling 200,000 | Filling a million | A lookup among a million |
+|-|-|-|-|
+| 10 characters out of 32 | 1.2 s | 11 s | 3 to 7 µs |
+| The same after the prefix | 1.7 s | 16 s | 18 to 25 µs |
+| 10 digits | 1.9 s | 71 s | 4 to 32 µs |
+| The same after the prefix | 2.8 s | 77 s | 14 to 36 µs |
+
+A million of the first kind took 600 MB, or 900 MB with the prefix. A lookup that has to compare
+every code does so once more for slips, which took about 30 ms, or 60 to 80 ms with the prefix. The
+time of an insert or a lookup can grow as the square of the length, to about half a second at 10,000
+characters.
+
+Fixed text of that size, wherever it is, made a typed map take up to about 1.7 times as long to
+fill, much as it does any other map. A few odd codes do no harm. An even mix of two formats with
+different long texts took about 2.5 times as long, since the map only learns the text of the usual
+one.
 
 Adding a group builds a second index beside the first, so it takes about as long as filling the map
-did, and about twice the map's memory while it runs. For those typed maps, that was 2 s for 200,000
-codes, and 15 s and 1.1 GB for a million. Other calls are then as quick as in a map that was made
-with the group. A group that adds nothing returns at once.
+did, and about twice the map's memory while it runs. For the first of those typed maps, that was
+1.2 s for 200,000 codes, and 10 s and 1.1 GB for a million. Other calls are then as quick as in a
+map that was made with the group. A group that adds nothing returns at once.

@@ -17,6 +17,9 @@ const typed_shapes: List<(Str, Size)> = [
   ("##########", 3),
   ("INV-2027-##########", 3),
   ("####-####-####", 5),
+  ("WAREHOUSE-07/AISLE-12/RETURNS/2027/PARCEL/##########", 3),
+  ("%%%%%%%%%%", 3),
+  ("WAREHOUSE-07/AISLE-12/RETURNS/2027/PARCEL/%%%%%%%%%%", 3),
 ]
 
 type Slip = swap | drop | addition
@@ -108,7 +111,7 @@ fn measure(pattern: Str, min_distance: Size, count: Size, typed: Bool) {
   measure_added_group(edit map)
 }
 
-// No code has an O, so this group can't bring two of them together.
+// No random character is an O, so this group can't bring two of them together.
 fn measure_added_group(edit map: CodeMap<Int>) {
   start = Clock.monotonic()
   map.add_look_alikes("O0")
