@@ -287,6 +287,8 @@ typed maps of random codes at distance 3, with and without a prefix of 42 charac
 | 10 digits | 1.9 s | 71 s | 4 to 32 µs |
 | The same after the prefix | 2.8 s | 77 s | 14 to 36 µs |
 
+To time the last three, give the benchmark `slow` after the number of codes.
+
 A million of the first kind took 600 MB, or 900 MB with the prefix. A lookup that has to compare
 every code does so once more for slips, which took about 30 ms, or 60 to 80 ms with the prefix. The
 time of an insert or a lookup can grow as the square of the length, to about half a second at 10,000

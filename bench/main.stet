@@ -17,6 +17,10 @@ const typed_shapes: List<(Str, Size)> = [
   ("##########", 3),
   ("INV-2027-##########", 3),
   ("####-####-####", 5),
+]
+
+// These are timed instead if a second argument says "slow".
+const slow_typed_shapes: List<(Str, Size)> = [
   ("WAREHOUSE-07/AISLE-12/RETURNS/2027/PARCEL/##########", 3),
   ("%%%%%%%%%%", 3),
   ("WAREHOUSE-07/AISLE-12/RETURNS/2027/PARCEL/%%%%%%%%%%", 3),
@@ -126,17 +130,26 @@ fn measure_added_group(edit map: CodeMap<Int>) {
   }
 }
 
+fn measure_all(patterns: [(Str, Size)], count: Size, typed: Bool) {
+  for (pattern, min_distance) in patterns { measure(pattern, min_distance, count, typed) }
+}
+
 fn main() -> u8 {
   arguments = Env.args()
-  if arguments is [argument] and argument.to_int() is some(count) and 1 <= count <= 1_000_000 {
-    for (pattern, min_distance) in shapes { measure(pattern, min_distance, count, typed: false) }
-    for (pattern, min_distance) in typed_shapes {
-      measure(pattern, min_distance, count, typed: true)
+  is_slow = arguments is [_, choice] and "{choice}" == "slow"
+  if (arguments.size == 1 or is_slow)
+      and arguments[0].to_int() is some(count)
+      and 1 <= count <= 1_000_000 {
+    if is_slow {
+      measure_all(slow_typed_shapes, count, typed: true)
+    } else {
+      measure_all(shapes, count, typed: false)
+      measure_all(typed_shapes, count, typed: true)
     }
 
     return 0
   }
 
-  Log.line("give the number of codes, from 1 to 1000000")
+  Log.line("give the number of codes, from 1 to 1000000, and then perhaps the word slow")
   2
 }
