@@ -1,3 +1,5 @@
+import ./tests/helpers { reloaded }
+
 fn parts() -> CodeMap<Text> {
   var map = CodeMap<Text>.new(length: 6, min_distance: 3)
   map.insert("AAAAAA", "bolt")
@@ -193,14 +195,7 @@ test "a map that's rebuilt from its entries still has its retired codes" {
   var map = parts()
   _ = map.retire("AAAAAA")
 
-  var rebuilt = CodeMap<Text>.new(length: 6, min_distance: 3)
-  for entry in map.entries() {
-    match entry.value {
-      some(value) => rebuilt.insert(entry.code, value)
-      none => rebuilt.insert_retired(entry.code)
-    }
-  }
-
+  rebuilt = reloaded(map, into: CodeMap<Text>.new(length: 6, min_distance: 3))
   expect rebuilt.size == 1 and rebuilt.get("AAABBB") == "nut"
   expect rebuilt.entries().map(entry => entry.code) == ["AAAAAA", "AAABBB"]
   expect described(rebuilt.lookup("AAAAAB")) == "retired AAAAAA"
@@ -510,19 +505,6 @@ test "of several clashes, the one that's named is the first that storing the cod
     == "the group would make B5B and CSC differ in only 2 positions"
 }
 
-// Saves all that a map of length 6 and distance 3 can tell, and loads it again.
-fn reloaded(map: CodeMap<Int>) -> CodeMap<Int> {
-  var loaded = CodeMap<Int>.new(length: 6, min_distance: 3, look_alikes: map.look_alikes())
-  for entry in map.entries() {
-    match entry.value {
-      some(value) => loaded.insert(entry.code, value)
-      none => loaded.insert_retired(entry.code)
-    }
-  }
-
-  loaded
-}
-
 test "a map that's saved and loaded keeps an added group" {
   var map = CodeMap<Int>.new(length: 6, min_distance: 3)
   expect map.look_alikes().is_empty()
@@ -530,7 +512,7 @@ test "a map that's saved and loaded keeps an added group" {
   map.add_look_alikes("5S")
   expect map.look_alikes() == ["5S"]
 
-  var loaded = reloaded(map)
+  var loaded = reloaded(map, into: CodeMap<Int>.new(6, 3, map.look_alikes()))
   expect loaded.insert("SSSAAA", 2) fails :too_close(Neighbor { code: "555AAA", distance: 0, .. })
   expect described(loaded.lookup("SS5AAA")) == "exact 555AAA=1 [0]"
 }

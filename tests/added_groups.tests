@@ -2,17 +2,9 @@
 // possible code and reading.
 import codemap { CodeMap }
 import random
+import ./helpers { all_texts, reloaded }
 
 const length = 4
-
-fn all_texts(characters: Str, size: Size) -> List<Text> {
-  var texts: List<Text> = [""]
-  for _ in 0..size {
-    texts = texts.flat_map(start => characters.char_list().map(last => "{start}{last}"))
-  }
-
-  texts
-}
 
 // Has up to four codes, of which the second is retired.
 fn sparse_map(typed: Bool, seed: Int) -> CodeMap<Int> {
@@ -28,29 +20,17 @@ fn sparse_map(typed: Bool, seed: Int) -> CodeMap<Int> {
   map
 }
 
-// Loads the entries into a map that's made with these groups.
-fn reloaded(map: CodeMap<Int>, groups: [Str], typed: Bool) -> CodeMap<Int> {
-  var loaded = CodeMap<Int>.new(length, 3, groups, typed: typed)
-  for entry in map.entries() {
-    match entry.value {
-      some(value) => loaded.insert(entry.code, value)
-      none => loaded.insert_retired(entry.code)
-    }
-  }
-
-  loaded
-}
-
 test "a map answers as if it had been made with an added group, or as before if that's refused" {
   typed = each(false, true)
   var map = sparse_map(typed, seed: each(0..40))
-  var expected = reloaded(map, [], typed)
-  if reloaded(map, ["BA"], typed) fails :too_close(_) {
+  with_group = CodeMap<Int>.new(length, 3, ["BA"], typed: typed)
+  var expected = reloaded(map, into: CodeMap<Int>.new(length, 3, typed: typed))
+  if reloaded(map, into: with_group) fails :too_close(_) {
     expect map.add_look_alikes("BA") fails :too_close(_)
-  } else if reloaded(map, ["BA"], typed) fails :confusable(_) {
+  } else if reloaded(map, into: with_group) fails :confusable(_) {
     expect map.add_look_alikes("BA") fails :confusable(_)
   } else {
-    expected = reloaded(map, ["BA"], typed)
+    expected = reloaded(map, into: with_group)
     map.add_look_alikes("BA")
   }
 

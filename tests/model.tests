@@ -1,6 +1,7 @@
-// Compares the package with a plain list of texts, written from SPEC.md and NOTES.md alone.
+// Compares the package with a plain list of texts, written from the documented rules alone.
 import codemap { CodeMap, GroupError, Lookup, Refusal }
 import random
+import ./helpers { reloaded }
 
 // The characters 0, O and o look alike from the start, and ? marks an unreadable position.
 const characters = ["A", "B", "C", "0", "O", "o", "Ł"]
@@ -283,14 +284,6 @@ test "a map that's often saved and loaded agrees with a plain list" (
   compare(edit rng, Model { length, min_distance, is_typed }, adds_groups: true, reloads: true)
 }
 
-// Makes a new map from the settings, and from what this one can tell.
-fn reloaded(map: CodeMap<Int>, model: Model) -> CodeMap<Int> {
-  var loaded =
-    CodeMap<Int>.new(model.length, model.min_distance, map.look_alikes(), typed: model.is_typed)
-  for entry in map.entries() { expect store(edit loaded, entry.code, entry.value) is none }
-  loaded
-}
-
 fn draw_group(edit rng: random.Rng) -> Text {
   group = List.filled_by(rng.below(4), _ => characters[rng.below(characters.size)]).join("")
   if rng.below(10) == 0 { "{group}?" } else { group }
@@ -309,7 +302,11 @@ fn compare(
       expect add_group(edit map, group) == model.add_look_alikes(group)
     }
 
-    if reloads and rng.below(8) == 0 { map = reloaded(map, model) }
+    if reloads and rng.below(8) == 0 {
+      groups = map.look_alikes()
+      empty = CodeMap<Int>.new(model.length, model.min_distance, groups, typed: model.is_typed)
+      map = reloaded(map, into: empty)
+    }
 
     text = draw_text(edit rng, model)
     position = model.position(text)

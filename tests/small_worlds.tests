@@ -1,27 +1,13 @@
 // Fills a small map until no more codes fit, and then tries every possible reading of every code.
 import codemap { CodeMap }
+import ./helpers { all_texts, wrong_symbols }
 
 const length = 5
-
-fn all_texts(characters: Str) -> List<Text> {
-  var texts: List<Text> = [""]
-  for _ in 0..length {
-    texts = texts.flat_map(start => characters.char_list().map(last => "{start}{last}"))
-  }
-
-  texts
-}
-
-fn wrong_symbols(reading: Str, code: Str) -> Int {
-  var wrong = 0
-  for at, byte in reading.bytes { wrong += Int(byte != '?' and byte != code[at]) }
-  wrong
-}
 
 // Every third code is retired. A live code's value is the code itself.
 fn full_map(min_distance: Size) -> CodeMap<Text> {
   var map = CodeMap<Text>.new(length, min_distance), stored = 0
-  for code in all_texts("ABC") {
+  for code in all_texts("ABC", length) {
     map.insert(code, code) catch _ { continue }
     stored += 1
     if stored % 3 == 0 { _ = map.retire(code) }
@@ -34,7 +20,7 @@ test "a full map's codes are all far enough apart, and leave room for no other" 
   min_distance = each(1..=length)
   map = full_map(min_distance)
   entries = map.entries()
-  for text in all_texts("ABC") {
+  for text in all_texts("ABC", length) {
     close = entries.count(entry => wrong_symbols(text, entry.code) < min_distance)
     expect if entries.any(entry => entry.code == text) { close == 1 } else { close >= 1 }
   }
@@ -44,7 +30,7 @@ test "no slight misreading gets another code's entry, or misses its own" {
   min_distance = each(1..=length)
   map = full_map(min_distance)
   entries = map.entries()
-  for reading in all_texts("ABC?") {
+  for reading in all_texts("ABC?", length) {
     found = map.lookup(reading)
     for own in entries {
       if 2 * wrong_symbols(reading, own.code) >= min_distance { continue }
@@ -62,7 +48,7 @@ test "light damage is always corrected, even if unreadable positions count as wr
   min_distance = each(1..=length)
   map = full_map(min_distance)
   entries = map.entries()
-  for reading in all_texts("ABC?") {
+  for reading in all_texts("ABC?", length) {
     for own in entries {
       if 2 * (wrong_symbols(reading, own.code) + reading.count("?")) >= min_distance { continue }
       expect match map.lookup(reading) {
@@ -77,8 +63,8 @@ test "light damage is always corrected, even if unreadable positions count as wr
 test "a smudged label that was never stored gets no entry, if its code would be accepted" {
   var map = CodeMap<Text>.new(length, each(1..=length))
   map.insert("AAAAA", "the only code")
-  strangers = all_texts("AB").filter(code => map.refusal(code) is none)
-  for reading in all_texts("AB?") {
+  strangers = all_texts("AB", length).filter(code => map.refusal(code) is none)
+  for reading in all_texts("AB?", length) {
     if strangers.any(code => wrong_symbols(reading, code) == 0) {
       expect map.lookup(reading) is :candidates(_) | :unknown
     }

@@ -1,23 +1,9 @@
 // Fills small typed maps until no more codes fit, and tries every possible code and reading.
 import codemap { CodeMap }
 import random
+import ./helpers { all_texts, wrong_symbols }
 
 const length = 5
-
-fn all_texts(characters: Str, size: Size) -> List<Text> {
-  var texts: List<Text> = [""]
-  for _ in 0..size {
-    texts = texts.flat_map(start => characters.char_list().map(last => "{start}{last}"))
-  }
-
-  texts
-}
-
-fn wrong_symbols(reading: Str, code: Str) -> Int {
-  var wrong = 0
-  for at, byte in reading.bytes { wrong += Int(byte != '?' and byte != code[at]) }
-  wrong
-}
 
 // Every text that one typing slip can make of the code.
 fn slips_of(code: Str) -> List<Text> {
