@@ -1,4 +1,7 @@
+// Examples of each call, by topic. Those in tests/ compare whole maps with plain models.
 import ./tests/helpers { reloaded }
+
+// ---- Helpers ----
 
 fn parts() -> CodeMap<Text> {
   var map = CodeMap<Text>.new(length: 6, min_distance: 3)
@@ -7,19 +10,86 @@ fn parts() -> CodeMap<Text> {
   map
 }
 
+fn bolts() -> CodeMap<Text> {
+  var map = CodeMap<Text>.new(length: 6, min_distance: 3)
+  map.insert("K5B8M2", "bolts")
+  map
+}
+
+fn typed_map(codes: [Str], min_distance: Size = 3) -> CodeMap<Int> {
+  var map = CodeMap<Int>.new(codes[0].size, min_distance, typed: true)
+  for number, code in codes { map.insert(code, number + 1) }
+  map
+}
+
+// Writes a lookup's result on one line, with each code's count of wrong symbols in brackets.
+fn described<T: Owned + Shown>(found: Lookup<T>) -> Text {
+  match found {
+    :exact(entry) => "exact {entry.code}={entry.value} [{entry.wrong}]"
+    :corrected(entry) => "corrected {entry.code}={entry.value} [{entry.wrong}]"
+    :retired(code) => "retired {code}"
+    :candidates(codes) => codes.map(described_candidate).join(" or ")
+    :unknown => "unknown"
+    :wrong_length(lengths) => "{lengths}"
+  }
+}
+
+fn described_candidate<T: Owned + Shown>(candidate: Candidate<T>) -> Text {
+  value = candidate.value else return "retired {candidate.code} [{candidate.wrong}]"
+  "{candidate.code}={value} [{candidate.wrong}]"
+}
+
+fn refusal_text<T: Owned>(map: CodeMap<T>, code: Str) -> Text? {
+  map.refusal(code).map(why => "{why}")
+}
+
+fn settings_problem(min_distance: Size, look_alikes: [Str], typed: Bool = false) -> Text? {
+  _ = CodeMap<Int>.new(4, min_distance, look_alikes, typed: typed) catch problem {
+    return "{problem}"
+  }
+
+  none
+}
+
+fn group_problem<T: Owned>(edit map: CodeMap<T>, group: Str) -> Text? {
+  map.add_look_alikes(group) catch problem { return "{problem}" }
+  none
+}
+
+// ---- Settings ----
+
 test "the minimum distance has to fit in a code" {
   expect CodeMap<Int>.new(4, each(0, 5)) fails :distance_out_of_range
   expect CodeMap<Int>.new(0, 0) fails :distance_out_of_range
   expect CodeMap<Int>.new(4, each(1, 4)).size == 0
 }
 
-test "get finds only the very code, and can change its value" {
-  var map = parts()
-  expect map.get("AAAAAA") == "bolt" and map.get("AAABBB") == "nut"
-  expect map.get(each("AAAAAB", "AAAAA", "AAAAAAA", "")) is none
-  if edit map.get("AAABBB") is some(name) { name.add("s") }
-  expect map.get("AAABBB") == "nuts"
+test "a typed map needs a distance of at least 3" {
+  expect CodeMap<Int>.new(8, each(0, 1, 2), typed: true) fails :distance_too_small_for_typing
+  expect CodeMap<Int>.new(8, each(3, 8), typed: true) succeeds
+  expect CodeMap<Int>.new(2, 3, typed: true) fails :distance_out_of_range
+  expect settings_problem(2, [], typed: true)
+    == "a typed map needs a minimum distance of at least 3, since a swap changes 2 positions"
 }
+
+test "the mark can't be a look-alike" {
+  expect CodeMap<Int>.new(4, 3, look_alikes: ["0O", "7?"]) fails :mark_is_look_alike
+  expect CodeMap<Int>.new(4, 3, look_alikes: ["7?"], unreadable: '_') succeeds
+}
+
+test "bad settings say what's wrong" {
+  expect settings_problem(5, []) == "the minimum distance has to be from 1 to the length of a code"
+  expect settings_problem(3, ["7?"]) == "the mark for an unreadable position can't be a look-alike"
+}
+
+test "another mark frees the question mark for use in codes" {
+  var map = CodeMap<Int>.new(length: 3, min_distance: 3, unreadable: '_')
+  map.insert("A??", 1)
+  expect described(map.lookup("A??")) == "exact A??=1 [0]"
+  expect described(map.lookup("_??")) == "corrected A??=1 [0]"
+}
+
+// ---- Storing and getting codes ----
 
 test "a code is accepted at the minimum distance, and refused below it" {
   var map = parts()
@@ -42,8 +112,11 @@ test "length is counted in characters" {
   expect map.insert("e字", 2) fails :too_close(Neighbor { code: "é字", distance: 1, .. })
 }
 
-fn refusal_text<T: Owned>(map: CodeMap<T>, code: Str) -> Text? {
-  map.refusal(code).map(why => "{why}")
+test "a code with an unreadable position can't be stored, and isn't a pattern for get" {
+  var map = parts()
+  expect map.insert("CCCCC?", "pin") fails :unreadable
+  expect refusal_text(map, "CCCCC?") == "the code has a position that's marked as unreadable"
+  expect map.get("AAAAA?") is none
 }
 
 test "a refusal says what's wrong" {
@@ -62,22 +135,15 @@ test "a message writes each large number with commas" {
     and text.ends_with("in only 1,024 positions")
 }
 
-// Writes a lookup's result on one line, with each code's count of wrong symbols in brackets.
-fn described<T: Owned + Shown>(found: Lookup<T>) -> Text {
-  match found {
-    :exact(entry) => "exact {entry.code}={entry.value} [{entry.wrong}]"
-    :corrected(entry) => "corrected {entry.code}={entry.value} [{entry.wrong}]"
-    :retired(code) => "retired {code}"
-    :candidates(codes) => codes.map(described_candidate).join(" or ")
-    :unknown => "unknown"
-    :wrong_length(lengths) => "{lengths}"
-  }
+test "get finds only the very code, and can change its value" {
+  var map = parts()
+  expect map.get("AAAAAA") == "bolt" and map.get("AAABBB") == "nut"
+  expect map.get(each("AAAAAB", "AAAAA", "AAAAAAA", "")) is none
+  if edit map.get("AAABBB") is some(name) { name.add("s") }
+  expect map.get("AAABBB") == "nuts"
 }
 
-fn described_candidate<T: Owned + Shown>(candidate: Candidate<T>) -> Text {
-  value = candidate.value else return "retired {candidate.code} [{candidate.wrong}]"
-  "{candidate.code}={value} [{candidate.wrong}]"
-}
+// ---- Lookups ----
 
 fn look_up_part(reading: Str) -> Text { described(parts().lookup(reading)) }
 
@@ -128,40 +194,7 @@ test "an empty map knows no reading" {
   expect CodeMap<Int>.new(length: 2, min_distance: 1).lookup("AB") is :unknown
 }
 
-test "look-alikes add no distance between codes" {
-  var map = CodeMap<Int>.new(length: 4, min_distance: 3, look_alikes: ["0O", "1Il"])
-  map.insert("O1AA", 1)
-  expect map.insert("0lAA", 2) fails :too_close(Neighbor { code: "O1AA", distance: 0, .. })
-  expect map.insert("0IBB", 2) fails :too_close(Neighbor { code: "O1AA", distance: 2, .. })
-  expect map.insert("I0BA", 2) succeeds
-}
-
-test "a look-alike isn't a wrong symbol, and the code comes back as it was stored" {
-  var map = CodeMap<Int>.new(length: 4, min_distance: 3, look_alikes: ["0OО", "1Il"])
-  map.insert("O1AA", 1)
-  expect map.get("0lAA") == 1
-  expect described(map.lookup("ОIAA")) == "exact O1AA=1 [0]"  // This has a Cyrillic O.
-  expect described(map.lookup("0lAX")) == "corrected O1AA=1 [1]"
-}
-
-test "a code with an unreadable position can't be stored, and isn't a pattern for get" {
-  var map = parts()
-  expect map.insert("CCCCC?", "pin") fails :unreadable
-  expect refusal_text(map, "CCCCC?") == "the code has a position that's marked as unreadable"
-  expect map.get("AAAAA?") is none
-}
-
-test "another mark frees the question mark for use in codes" {
-  var map = CodeMap<Int>.new(length: 3, min_distance: 3, unreadable: '_')
-  map.insert("A??", 1)
-  expect described(map.lookup("A??")) == "exact A??=1 [0]"
-  expect described(map.lookup("_??")) == "corrected A??=1 [0]"
-}
-
-test "the mark can't be a look-alike" {
-  expect CodeMap<Int>.new(4, 3, look_alikes: ["0O", "7?"]) fails :mark_is_look_alike
-  expect CodeMap<Int>.new(4, 3, look_alikes: ["7?"], unreadable: '_') succeeds
-}
+// ---- Retiring ----
 
 test "retire hands back the value once, and only for the very code" {
   var map = parts()
@@ -191,169 +224,31 @@ test "a reading of a retired code isn't corrected into the live one beside it" {
   expect described(map.lookup("AAA??B")) == "AAABBB=nut [0] or retired AAAAAA [1]"
 }
 
-test "a map that's rebuilt from its entries still has its retired codes" {
-  var map = parts()
-  _ = map.retire("AAAAAA")
-
-  rebuilt = reloaded(map, into: CodeMap<Text>.new(length: 6, min_distance: 3))
-  expect rebuilt.size == 1 and rebuilt.get("AAABBB") == "nut"
-  expect rebuilt.entries().map(entry => entry.code) == ["AAAAAA", "AAABBB"]
-  expect described(rebuilt.lookup("AAAAAB")) == "retired AAAAAA"
-}
-
 test "a code that starts out retired has to keep its distance too" {
   var map = parts()
   expect map.insert_retired("CAABBB") fails :too_close(Neighbor { code: "AAABBB", .. })
   expect map.entries().size == 2
 }
 
-fn settings_problem(min_distance: Size, look_alikes: [Str], typed: Bool = false) -> Text? {
-  _ = CodeMap<Int>.new(4, min_distance, look_alikes, typed: typed) catch problem {
-    return "{problem}"
-  }
+// ---- Look-alikes that are declared with the map ----
 
-  none
+test "look-alikes add no distance between codes" {
+  var map = CodeMap<Int>.new(length: 4, min_distance: 3, look_alikes: ["0O", "1Il"])
+  map.insert("O1AA", 1)
+  expect map.insert("0lAA", 2) fails :too_close(Neighbor { code: "O1AA", distance: 0, .. })
+  expect map.insert("0IBB", 2) fails :too_close(Neighbor { code: "O1AA", distance: 2, .. })
+  expect map.insert("I0BA", 2) succeeds
 }
 
-test "bad settings say what's wrong" {
-  expect settings_problem(5, []) == "the minimum distance has to be from 1 to the length of a code"
-  expect settings_problem(3, ["7?"]) == "the mark for an unreadable position can't be a look-alike"
+test "a look-alike isn't a wrong symbol, and the code comes back as it was stored" {
+  var map = CodeMap<Int>.new(length: 4, min_distance: 3, look_alikes: ["0OО", "1Il"])
+  map.insert("O1AA", 1)
+  expect map.get("0lAA") == 1
+  expect described(map.lookup("ОIAA")) == "exact O1AA=1 [0]"  // This has a Cyrillic O.
+  expect described(map.lookup("0lAX")) == "corrected O1AA=1 [1]"
 }
 
-test "a typed map needs a distance of at least 3" {
-  expect CodeMap<Int>.new(8, each(0, 1, 2), typed: true) fails :distance_too_small_for_typing
-  expect CodeMap<Int>.new(8, each(3, 8), typed: true) succeeds
-  expect CodeMap<Int>.new(2, 3, typed: true) fails :distance_out_of_range
-  expect settings_problem(2, [], typed: true)
-    == "a typed map needs a minimum distance of at least 3, since a swap changes 2 positions"
-}
-
-fn typed_map(codes: [Str], min_distance: Size = 3) -> CodeMap<Int> {
-  var map = CodeMap<Int>.new(codes[0].size, min_distance, typed: true)
-  for number, code in codes { map.insert(code, number + 1) }
-  map
-}
-
-test "a typed map refuses a code that shares a reading with a stored one" {
-  var map = typed_map(["123456"])
-  code = each("213450", "214356", "234567")
-  expect map.refusal(code) is :confusable(Rival { code: "123456", is_retired: false })
-  expect map.insert(code, 2) fails :confusable(Rival { code: "123456", is_retired: false })
-  expect map.insert_retired(code) fails :confusable(Rival { code: "123456", is_retired: false })
-  expect map.entries().size == 1
-  expect map.insert("987654", 2) succeeds
-}
-
-test "a code that's too close is refused for that, even if an older one is confusable with it" {
-  map = typed_map(["123456", "234599"])
-  expect map.refusal("123499") is :too_close(Neighbor { code: "123456", distance: 2, .. })
-  expect map.refusal("213456") is :too_close(Neighbor { code: "123456", distance: 2, .. })
-  expect map.refusal("234569") is :too_close(Neighbor { code: "234599", distance: 1, .. })
-}
-
-test "a refusal names the oldest of the confusable codes" {
-  codes = each(["123456", "345678"], ["345678", "123456"])
-  expect typed_map(codes).refusal("234567") is :confusable(rival) and rival.code == codes[0]
-}
-
-test "a refusal says which code is confusable, and whether it's retired" {
-  var map = typed_map(["123456"])
-  expect refusal_text(map, "234567") == "a typing slip could confuse the code with 123456"
-  _ = map.retire("123456")
-  expect map.refusal("234567") is :confusable(Rival { code: "123456", is_retired: true })
-  expect refusal_text(map, "234567")
-    == "a typing slip could confuse the code with the retired code 123456"
-}
-
-test "a shared drop is refused at any distance" {
-  expect typed_map(["12345678"], min_distance: 5).refusal("23456789") is :confusable(_)
-}
-
-fn look_up_typed(reading: Str) -> Text { described(typed_map(["123456"]).lookup(reading)) }
-
-test look_up_typed {
-  "123456"   => "exact 123456=1 [0]"
-  "213456"   => "corrected 123456=1 [1]"
-  "123465"   => "corrected 123456=1 [1]"
-  "12456"    => "corrected 123456=1 [1]"
-  "23456"    => "corrected 123456=1 [1]"
-  "1233456"  => "corrected 123456=1 [1]"
-  "1234569"  => "corrected 123456=1 [1]"
-  "123956"   => "corrected 123456=1 [1]"
-  "1234"     => "the code has 4 symbols, not 6"
-  "12956"    => "the code has 5 symbols, not 6"
-  "1?956"    => "the code has 5 symbols, not 6"
-  "12345678" => "the code has 8 symbols, not 6"
-  ""         => "the code has 0 symbols, not 6"
-  "213465"   => "unknown"
-  "213459"   => "unknown"
-  "321456"   => "123456=1 [2]"
-  "21345?"   => "123456=1 [1]"
-  "1?456"    => "123456=1 [1]"
-  "123?456"  => "123456=1 [1]"
-  "???????"  => "123456=1 [1]"
-  "12?456"   => "corrected 123456=1 [0]"
-  "2?3456"   => "corrected 123456=1 [1]"
-}
-
-test "get and retire correct no typing slip" {
-  var map = typed_map(["123456"])
-  slip = each("213456", "12456", "1233456")
-  expect map.get(slip) is none and map.retire(slip) is none and map.size == 1
-}
-
-test "a retired code's typing slip is reported as retired" {
-  var map = typed_map(["123456"])
-  _ = map.retire("123456")
-  expect described(map.lookup(each("213456", "12345", "1123456"))) == "retired 123456"
-}
-
-test "a smudged reading isn't corrected to one code if it may be another's typing slip" {
-  expect described(typed_map(["123456", "213499"]).lookup("2134?6"))
-    == "123456=1 [1] or 213499=2 [1]"
-  expect described(typed_map(["213499", "123456"]).lookup("2134?6"))
-    == "213499=1 [1] or 123456=2 [1]"
-}
-
-test "typing slips are judged apart from look-alikes" {
-  var map = CodeMap<Int>.new(length: 7, min_distance: 3, look_alikes: ["0O", "1Il"], typed: true)
-  map.insert("K70-M1X", 1)
-  expect described(map.lookup(each("K7OMlX", "7KO-MIX"))) == "corrected K70-M1X=1 [1]"
-  expect described(map.lookup(each("K7O-MlX", "K70-M1X"))) == "exact K70-M1X=1 [0]"
-}
-
-test "a swap counts as one wrong symbol, even where two could be corrected" {
-  map = typed_map(["12345678"], min_distance: 5)
-  expect described(map.lookup(each("21345678", "2134567?"))) == "corrected 12345678=1 [1]"
-  expect described(map.lookup("12345600")) == "corrected 12345678=1 [2]"
-}
-
-test "a map that isn't typed knows nothing of typing slips" {
-  var map = CodeMap<Int>.new(length: 6, min_distance: 3)
-  map.insert("123456", 1)
-  map.insert("213450", 2)
-  expect described(map.lookup("213456")) == "corrected 213450=2 [1]"
-  expect described(map.lookup("12456")) == "the code has 5 symbols, not 6"
-
-  var other = CodeMap<Int>.new(length: 6, min_distance: 3)
-  other.insert("123456", 1)
-  other.insert("213499", 2)
-  expect described(other.lookup("2134?6")) == "corrected 213499=2 [1]"
-}
-
-// With a search for every pair of positions, each of these inserts would take many seconds.
-test "a typed map takes long codes" {
-  (run, rest) = ("0".repeat(1000), "123456789".repeat(100))
-  map = typed_map(["{run}{rest}", "{rest}{run}"])
-  expect map.refusal("{run[1..]}{rest}X") is :confusable(rival) and rival.code == "{run}{rest}"
-  expect map.lookup("{rest[1..]}{run}") is :corrected(found) and found.value == 2
-}
-
-fn bolts() -> CodeMap<Text> {
-  var map = CodeMap<Text>.new(length: 6, min_distance: 3)
-  map.insert("K5B8M2", "bolts")
-  map
-}
+// ---- Look-alikes that are added later ----
 
 test "an added group counts in the codes that are already stored" {
   var map = bolts()
@@ -406,20 +301,6 @@ test "adding a group keeps each entry, and counts in retired codes and in retiri
 
   map.add_look_alikes("7T")
   expect map.retire("WT7X4N") == "nuts"
-}
-
-test "an added group counts in typing slips" {
-  var map = typed_map(["512346"])
-  expect map.lookup("S1246") is :wrong_length(_) and map.refusal("S23467") is none
-
-  map.add_look_alikes("5S")
-  expect described(map.lookup(each("S1246", "1S2346", "S123466"))) == "corrected 512346=1 [1]"
-  expect map.insert("S23467", 2) fails :confusable(Rival { code: "512346", is_retired: false })
-}
-
-fn group_problem<T: Owned>(edit map: CodeMap<T>, group: Str) -> Text? {
-  map.add_look_alikes(group) catch problem { return "{problem}" }
-  none
 }
 
 test "a group with the mark is refused, and one that adds nothing is accepted" {
@@ -480,6 +361,50 @@ test "retired codes stop a group too, and the failure says which they are" {
     == "the group would make the retired code K5B8M2 and the retired code KSB8XY differ in only 2 positions"
 }
 
+test "of several clashes, the one that's named is the first that storing the codes would meet" {
+  var map = CodeMap<Int>.new(length: 3, min_distance: 3)
+  for code in ["5AA", "B5B", "CSC", "SDD"] { map.insert(code, 0) }
+  expect group_problem(edit map, "5S")
+    == "the group would make B5B and CSC differ in only 2 positions"
+}
+
+// ---- Typing slips: the codes and groups that a typed map refuses ----
+
+test "a typed map refuses a code that shares a reading with a stored one" {
+  var map = typed_map(["123456"])
+  code = each("213450", "214356", "234567")
+  expect map.refusal(code) is :confusable(Rival { code: "123456", is_retired: false })
+  expect map.insert(code, 2) fails :confusable(Rival { code: "123456", is_retired: false })
+  expect map.insert_retired(code) fails :confusable(Rival { code: "123456", is_retired: false })
+  expect map.entries().size == 1
+  expect map.insert("987654", 2) succeeds
+}
+
+test "a code that's too close is refused for that, even if an older one is confusable with it" {
+  map = typed_map(["123456", "234599"])
+  expect map.refusal("123499") is :too_close(Neighbor { code: "123456", distance: 2, .. })
+  expect map.refusal("213456") is :too_close(Neighbor { code: "123456", distance: 2, .. })
+  expect map.refusal("234569") is :too_close(Neighbor { code: "234599", distance: 1, .. })
+}
+
+test "a refusal names the oldest of the confusable codes" {
+  codes = each(["123456", "345678"], ["345678", "123456"])
+  expect typed_map(codes).refusal("234567") is :confusable(rival) and rival.code == codes[0]
+}
+
+test "a refusal says which code is confusable, and whether it's retired" {
+  var map = typed_map(["123456"])
+  expect refusal_text(map, "234567") == "a typing slip could confuse the code with 123456"
+  _ = map.retire("123456")
+  expect map.refusal("234567") is :confusable(Rival { code: "123456", is_retired: true })
+  expect refusal_text(map, "234567")
+    == "a typing slip could confuse the code with the retired code 123456"
+}
+
+test "a shared drop is refused at any distance" {
+  expect typed_map(["12345678"], min_distance: 5).refusal("23456789") is :confusable(_)
+}
+
 test "a typed map refuses a group that would let a slip confuse two codes" {
   var map = typed_map(["512346", "S23467"])
   expect map.add_look_alikes("5S") fails :confusable(ConfusablePair {
@@ -498,24 +423,120 @@ test "a typed map refuses a group that would let a slip confuse two codes" {
   expect untyped.add_look_alikes("5S") succeeds
 }
 
-test "of several clashes, the one that's named is the first that storing the codes would meet" {
-  var map = CodeMap<Int>.new(length: 3, min_distance: 3)
-  for code in ["5AA", "B5B", "CSC", "SDD"] { map.insert(code, 0) }
-  expect group_problem(edit map, "5S")
-    == "the group would make B5B and CSC differ in only 2 positions"
+// ---- Typing slips: lookups ----
+
+fn look_up_typed(reading: Str) -> Text { described(typed_map(["123456"]).lookup(reading)) }
+
+test look_up_typed {
+  "123456"   => "exact 123456=1 [0]"
+  "213456"   => "corrected 123456=1 [1]"
+  "123465"   => "corrected 123456=1 [1]"
+  "12456"    => "corrected 123456=1 [1]"
+  "23456"    => "corrected 123456=1 [1]"
+  "1233456"  => "corrected 123456=1 [1]"
+  "1234569"  => "corrected 123456=1 [1]"
+  "123956"   => "corrected 123456=1 [1]"
+  "1234"     => "the code has 4 symbols, not 6"
+  "12956"    => "the code has 5 symbols, not 6"
+  "1?956"    => "the code has 5 symbols, not 6"
+  "12345678" => "the code has 8 symbols, not 6"
+  ""         => "the code has 0 symbols, not 6"
+  "213465"   => "unknown"
+  "213459"   => "unknown"
+  "321456"   => "123456=1 [2]"
+  "21345?"   => "123456=1 [1]"
+  "1?456"    => "123456=1 [1]"
+  "123?456"  => "123456=1 [1]"
+  "???????"  => "123456=1 [1]"
+  "12?456"   => "corrected 123456=1 [0]"
+  "2?3456"   => "corrected 123456=1 [1]"
 }
 
-test "a map that's saved and loaded keeps an added group" {
+test "a swap counts as one wrong symbol, even where two could be corrected" {
+  map = typed_map(["12345678"], min_distance: 5)
+  expect described(map.lookup(each("21345678", "2134567?"))) == "corrected 12345678=1 [1]"
+  expect described(map.lookup("12345600")) == "corrected 12345678=1 [2]"
+}
+
+test "a smudged reading isn't corrected to one code if it may be another's typing slip" {
+  expect described(typed_map(["123456", "213499"]).lookup("2134?6"))
+    == "123456=1 [1] or 213499=2 [1]"
+  expect described(typed_map(["213499", "123456"]).lookup("2134?6"))
+    == "213499=1 [1] or 123456=2 [1]"
+}
+
+test "a retired code's typing slip is reported as retired" {
+  var map = typed_map(["123456"])
+  _ = map.retire("123456")
+  expect described(map.lookup(each("213456", "12345", "1123456"))) == "retired 123456"
+}
+
+test "get and retire correct no typing slip" {
+  var map = typed_map(["123456"])
+  slip = each("213456", "12456", "1233456")
+  expect map.get(slip) is none and map.retire(slip) is none and map.size == 1
+}
+
+test "a map that isn't typed knows nothing of typing slips" {
   var map = CodeMap<Int>.new(length: 6, min_distance: 3)
-  expect map.look_alikes().is_empty()
-  map.insert("555AAA", 1)
-  map.add_look_alikes("5S")
-  expect map.look_alikes() == ["5S"]
+  map.insert("123456", 1)
+  map.insert("213450", 2)
+  expect described(map.lookup("213456")) == "corrected 213450=2 [1]"
+  expect described(map.lookup("12456")) == "the code has 5 symbols, not 6"
 
-  var loaded = reloaded(map, into: CodeMap<Int>.new(6, 3, map.look_alikes()))
-  expect loaded.insert("SSSAAA", 2) fails :too_close(Neighbor { code: "555AAA", distance: 0, .. })
-  expect described(loaded.lookup("SS5AAA")) == "exact 555AAA=1 [0]"
+  var other = CodeMap<Int>.new(length: 6, min_distance: 3)
+  other.insert("123456", 1)
+  other.insert("213499", 2)
+  expect described(other.lookup("2134?6")) == "corrected 213499=2 [1]"
 }
+
+test "typing slips are judged apart from look-alikes" {
+  var map = CodeMap<Int>.new(length: 7, min_distance: 3, look_alikes: ["0O", "1Il"], typed: true)
+  map.insert("K70-M1X", 1)
+  expect described(map.lookup(each("K7OMlX", "7KO-MIX"))) == "corrected K70-M1X=1 [1]"
+  expect described(map.lookup(each("K7O-MlX", "K70-M1X"))) == "exact K70-M1X=1 [0]"
+}
+
+test "an added group counts in typing slips" {
+  var map = typed_map(["512346"])
+  expect map.lookup("S1246") is :wrong_length(_) and map.refusal("S23467") is none
+
+  map.add_look_alikes("5S")
+  expect described(map.lookup(each("S1246", "1S2346", "S123466"))) == "corrected 512346=1 [1]"
+  expect map.insert("S23467", 2) fails :confusable(Rival { code: "512346", is_retired: false })
+}
+
+// ---- Typing slips: fixed text and long codes ----
+
+fn look_up_invoice(reading: Str) -> Text { described(typed_map(["INV-123456"]).lookup(reading)) }
+
+test look_up_invoice {
+  "NIV-123456"  => "corrected INV-123456=1 [1]"
+  "IN-123456"   => "corrected INV-123456=1 [1]"
+  "INVV-123456" => "corrected INV-123456=1 [1]"
+  "INV1-23456"  => "corrected INV-123456=1 [1]"
+  "NIV-???456"  => "INV-123456=1 [1]"
+}
+
+test "slips in fixed text count, before and after a code in another format is stored" {
+  var map = typed_map(["INV-123456"])
+  expect map.refusal(each("NV-1234567", "NIV-1234X6"))
+    is :confusable(Rival { code: "INV-123456", .. })
+
+  map.insert("987654-RET", 2)
+  expect described(map.lookup(each("987654-RTE", "987654RET"))) == "corrected 987654-RET=2 [1]"
+  expect map.refusal("X987654-RE") is :confusable(Rival { code: "987654-RET", .. })
+}
+
+// With a search for every pair of positions, each of these inserts would take many seconds.
+test "a typed map takes long codes" {
+  (run, rest) = ("0".repeat(1000), "123456789".repeat(100))
+  map = typed_map(["{run}{rest}", "{rest}{run}"])
+  expect map.refusal("{run[1..]}{rest}X") is :confusable(rival) and rival.code == "{run}{rest}"
+  expect map.lookup("{rest[1..]}{run}") is :corrected(found) and found.value == 2
+}
+
+// ---- Listing look-alikes, saving and loading ----
 
 test "a map lists its groups as they now stand" {
   var map = CodeMap<Int>.new(length: 6, min_distance: 3, look_alikes: ["O0", "lI1", "x"])
@@ -540,22 +561,24 @@ test "groups are listed in code point order, with no repeats" {
   expect map.look_alikes() == ["Zaé", "Ａ😀"]
 }
 
-fn look_up_invoice(reading: Str) -> Text { described(typed_map(["INV-123456"]).lookup(reading)) }
+test "a map that's rebuilt from its entries still has its retired codes" {
+  var map = parts()
+  _ = map.retire("AAAAAA")
 
-test look_up_invoice {
-  "NIV-123456"  => "corrected INV-123456=1 [1]"
-  "IN-123456"   => "corrected INV-123456=1 [1]"
-  "INVV-123456" => "corrected INV-123456=1 [1]"
-  "INV1-23456"  => "corrected INV-123456=1 [1]"
-  "NIV-???456"  => "INV-123456=1 [1]"
+  rebuilt = reloaded(map, into: CodeMap<Text>.new(length: 6, min_distance: 3))
+  expect rebuilt.size == 1 and rebuilt.get("AAABBB") == "nut"
+  expect rebuilt.entries().map(entry => entry.code) == ["AAAAAA", "AAABBB"]
+  expect described(rebuilt.lookup("AAAAAB")) == "retired AAAAAA"
 }
 
-test "slips in fixed text count, before and after a code in another format is stored" {
-  var map = typed_map(["INV-123456"])
-  expect map.refusal(each("NV-1234567", "NIV-1234X6"))
-    is :confusable(Rival { code: "INV-123456", .. })
+test "a map that's saved and loaded keeps an added group" {
+  var map = CodeMap<Int>.new(length: 6, min_distance: 3)
+  expect map.look_alikes().is_empty()
+  map.insert("555AAA", 1)
+  map.add_look_alikes("5S")
+  expect map.look_alikes() == ["5S"]
 
-  map.insert("987654-RET", 2)
-  expect described(map.lookup(each("987654-RTE", "987654RET"))) == "corrected 987654-RET=2 [1]"
-  expect map.refusal("X987654-RE") is :confusable(Rival { code: "987654-RET", .. })
+  var loaded = reloaded(map, into: CodeMap<Int>.new(6, 3, map.look_alikes()))
+  expect loaded.insert("SSSAAA", 2) fails :too_close(Neighbor { code: "555AAA", distance: 0, .. })
+  expect described(loaded.lookup("SS5AAA")) == "exact 555AAA=1 [0]"
 }
