@@ -82,6 +82,11 @@ test "bad settings say what's wrong" {
   expect settings_problem(3, ["7?"]) == "the mark for an unreadable position can't be a look-alike"
 }
 
+test "of several bad settings, the distance is the reason that's given" {
+  expect CodeMap<Int>.new(1, 2, ["7?"], typed: true) fails :distance_too_small_for_typing
+  expect CodeMap<Int>.new(4, 5, ["7?"]) fails :distance_out_of_range
+}
+
 test "another mark frees the question mark for use in codes" {
   var map = CodeMap<Int>.new(length: 3, min_distance: 3, unreadable: '_')
   map.insert("A??", 1)
@@ -143,6 +148,30 @@ test "get finds only the very code, and can change its value" {
   expect map.get("AAABBB") == "nuts"
 }
 
+test "a code whose value is none is live" {
+  var map = CodeMap<Int?>.new(length: 6, min_distance: 3)
+  map.insert("AAAAAA", none)
+  expect map.size == 1
+  expect map.lookup("AAAAAA") is :exact(found) and found.value is none
+  expect map.lookup("AAAAAB") is :corrected(found) and found.code == "AAAAAA"
+
+  expect map.retire("AAAAAA") is some(none)
+  expect map.size == 0 and map.lookup("AAAAAA") is :retired("AAAAAA")
+}
+
+test "a copy of a map shares nothing with the original" {
+  var original = typed_map(["512346"])
+  var changed = copy original
+  changed.add_look_alikes("5S")
+  expect changed.retire("S12346") == 1
+  changed.insert("987987", 2)
+  expect described(changed.lookup("S12346")) == "retired 512346"
+
+  expect original.size == 1 and original.entries().size == 1 and original.look_alikes().is_empty()
+  expect described(original.lookup("S12346")) == "corrected 512346=1 [1]"
+  expect original.insert("987987", 2) succeeds
+}
+
 // ---- Lookups ----
 
 fn look_up_part(reading: Str) -> Text { described(parts().lookup(reading)) }
@@ -188,6 +217,18 @@ test "a lone code is corrected to only while the damage is less than the distanc
       }
     }
   }
+}
+
+test "case matters, and a space isn't trimmed" {
+  var map = CodeMap<Int>.new(length: 6, min_distance: 3)
+  map.insert("K70M1X", 1)
+  expect described(map.lookup("k70M1X")) == "corrected K70M1X=1 [1]"
+  expect map.lookup("k70m1x") is :unknown
+  expect map.lookup("K70M1X ") is :wrong_length(WrongLength { expected: 6, found: 7 })
+
+  typed = typed_map(["K70M1X"])
+  expect described(typed.lookup("K70M1X ")) == "corrected K70M1X=1 [1]"
+  expect typed.get("K70M1X ") is none
 }
 
 test "an empty map knows no reading" {
@@ -246,6 +287,15 @@ test "a look-alike isn't a wrong symbol, and the code comes back as it was store
   expect map.get("0lAA") == 1
   expect described(map.lookup("ОIAA")) == "exact O1AA=1 [0]"  // This has a Cyrillic O.
   expect described(map.lookup("0lAX")) == "corrected O1AA=1 [1]"
+}
+
+test "a combining accent is a symbol of its own, so it joins the groups that share it" {
+  var map = CodeMap<Int>.new(length: 4, min_distance: 3, look_alikes: ["ee\u{301}", "aa\u{301}"])
+  expect map.look_alikes() == ["ae\u{301}"]
+
+  map.insert("beee", 1)
+  expect described(map.lookup("baaa")) == "exact beee=1 [0]"
+  expect map.insert("be\u{301}ee", 2) fails :wrong_length(WrongLength { expected: 4, found: 5 })
 }
 
 // ---- Look-alikes that are added later ----
@@ -345,6 +395,14 @@ test "a group is refused if the earlier groups that it joins would bring two cod
   map.insert("0AA", 1)
   map.insert("DBB", 2)
   expect map.add_look_alikes("OQ") fails :too_close(ClosePair { distance: 2, .. })
+}
+
+test "a refused group says in how few positions two codes would differ" {
+  var map = CodeMap<Int>.new(length: 6, min_distance: 3)
+  map.insert("55AAAA", 1)
+  map.insert("SSBAAA", 2)
+  expect group_problem(edit map, "5S")
+    == "the group would make 55AAAA and SSBAAA differ in only 1 position"
 }
 
 test "retired codes stop a group too, and the failure says which they are" {
@@ -581,4 +639,18 @@ test "a map that's saved and loaded keeps an added group" {
   var loaded = reloaded(map, into: CodeMap<Int>.new(6, 3, map.look_alikes()))
   expect loaded.insert("SSSAAA", 2) fails :too_close(Neighbor { code: "555AAA", distance: 0, .. })
   expect described(loaded.lookup("SS5AAA")) == "exact 555AAA=1 [0]"
+}
+
+test "a typed map with another mark is loaded with its group and its retired code" {
+  var map = CodeMap<Int>.new(length: 6, min_distance: 3, unreadable: '_', typed: true)
+  map.insert("12345?", 1)
+  map.insert_retired("987654")
+  map.add_look_alikes("7?")
+
+  empty = CodeMap<Int>.new(6, 3, map.look_alikes(), unreadable: '_', typed: true)
+  loaded = reloaded(map, into: empty)
+  expect loaded.look_alikes() == ["7?"] and loaded.size == 1
+  expect described(loaded.lookup("213457")) == "corrected 12345?=1 [1]"
+  expect described(loaded.lookup("98?54")) == "retired 987654"
+  expect described(loaded.lookup("9_654")) == "retired 987654 [1]"
 }
