@@ -1,21 +1,30 @@
 import random
 
-// Adds the codes, and returns how many of them were wrongly said to share a drop with an older one.
-// Each of those costs a search for every position, or for every two.
-fn false_alarms(codes: [List<Symbol>]) -> Int {
-  var drops = Drops.new(), stored = Set<List<Symbol>>(), alarms = 0
+data Tally {
+  shared: Int = 0,        // Drops that an older code has too.
+  missed: Int = 0,        // Those of them that `may_share` ruled out, which it never should.
+  false_alarms: Int = 0,  // Codes that it wrongly said share a drop, and so cost needless searches.
+}
+
+// Adds the codes, and compares what `may_share` says of each with a plain set of the older drops.
+fn tally_of(codes: [List<Symbol>]) -> Tally {
+  var drops = Drops.new(), stored = Set<List<Symbol>>(), tally = Tally {}
   for id, code in codes {
     own = List.filled_by(code.size, at => code[..at] + code[at + 1..])
     may_share = drops.may_share(code)
     shares = own.map(drop => stored.has(drop))
-    for at, is_shared in shares { expect may_share[at] or not is_shared }
-    alarms += Int(may_share != shares)
+    for at, is_shared in shares {
+      tally.shared += Int(is_shared)
+      tally.missed += Int(is_shared and not may_share[at])
+    }
+
+    tally.false_alarms += Int(may_share != shares)
 
     drops.add(code, codes[..id])
     stored.extend(own)
   }
 
-  alarms
+  tally
 }
 
 // Leaving out such a template as fixed text would lose much of what tells its codes apart.
@@ -33,7 +42,8 @@ test "codes that each differ from a template in a few places seldom raise a fals
     code
   })
 
-  expect false_alarms(codes) <= 10
+  tally = tally_of(codes)
+  expect tally.false_alarms <= 10 and tally.missed == 0
 }
 
 test "no drop is missed when the fixed text changes" {
@@ -55,5 +65,6 @@ test "no drop is missed when the fixed text changes" {
     }
   }
 
-  _ = false_alarms(codes)
+  tally = tally_of(codes)
+  expect tally.shared > 0 and tally.missed == 0
 }
