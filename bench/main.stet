@@ -4,26 +4,27 @@ import codemap { CodeMap, Lookup }
 import random
 
 const alphabet = "0123456789ABCDEFGHJKMNPQRSTVWXYZ"
+const long_text = "WAREHOUSE-07/AISLE-12/RETURNS/2027/PARCEL/"
 
 // In a pattern, # stands for a random character, and % for a random digit.
-const shapes: List<(Str, Size)> = [
+const shapes: List<(Text, Size)> = [
   ("########", 3),
   ("INV-2027-########", 3),
   ("###-###-###", 4),
   ("####-####-####", 5),
 ]
 
-const typed_shapes: List<(Str, Size)> = [
+const typed_shapes: List<(Text, Size)> = [
   ("##########", 3),
   ("INV-2027-##########", 3),
   ("####-####-####", 5),
 ]
 
 // These are timed instead if a second argument says "slow".
-const slow_typed_shapes: List<(Str, Size)> = [
-  ("WAREHOUSE-07/AISLE-12/RETURNS/2027/PARCEL/##########", 3),
+const slow_typed_shapes: List<(Text, Size)> = [
+  ("{long_text}##########", 3),
   ("%%%%%%%%%%", 3),
-  ("WAREHOUSE-07/AISLE-12/RETURNS/2027/PARCEL/%%%%%%%%%%", 3),
+  ("{long_text}%%%%%%%%%%", 3),
 ]
 
 type Slip = swap | drop | addition
@@ -39,6 +40,13 @@ fn random_code(edit rng: random.Rng, pattern: Str) -> Text {
   }
 
   code
+}
+
+// Inserts random codes until the map has `count`. Each code's value is its place in the order.
+fn fill(edit map: CodeMap<Int>, edit rng: random.Rng, pattern: Str, count: Size) {
+  while map.size < count {
+    map.insert(random_code(edit rng, pattern), map.size) catch _ {}
+  }
 }
 
 // Replaces `count` different positions with `character`.
@@ -87,9 +95,7 @@ fn time_lookups(map: CodeMap<Int>, readings: [Text]) -> Text {
 fn measure(pattern: Str, min_distance: Size, count: Size, typed: Bool) {
   var rng = random.new(1), map = CodeMap<Int>.new(pattern.size, min_distance, typed: typed)
   start = Clock.monotonic()
-  while map.size < count {
-    map.insert(random_code(edit rng, pattern), map.size) catch _ {}
-  }
+  fill(edit map, edit rng, pattern, count)
 
   kind = if typed { ", typed" } else { "" }
   Console.print("{pattern}, {min_distance} apart{kind}: filled in {Clock.monotonic() - start}")
@@ -130,7 +136,7 @@ fn measure_added_group(edit map: CodeMap<Int>) {
   }
 }
 
-fn measure_all(patterns: [(Str, Size)], count: Size, typed: Bool) {
+fn measure_all(patterns: [(Text, Size)], count: Size, typed: Bool) {
   for (pattern, min_distance) in patterns { measure(pattern, min_distance, count, typed) }
 }
 

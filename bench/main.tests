@@ -1,5 +1,5 @@
 // The calls whose work test/work.py counts. The index should answer each without a scan.
-type Call = exact | slipped | smudged | half_smudged | unknown | get | insert | retire
+type Call = exact | misread | smudged | half_smudged | unknown | get | insert | retire
 
 const calls_per_run = 100
 
@@ -8,22 +8,20 @@ const calls_per_run = 100
 fn run(shape: Size, count: Size, call: Call?) {
   (pattern, min_distance) = shapes[shape]
   var rng = random.new(1), map = CodeMap<Int>.new(pattern.size, min_distance)
-  while map.size < count {
-    map.insert(random_code(edit rng, pattern), map.size) catch _ {}
-  }
+  fill(edit map, edit rng, pattern, count)
 
   // The codes come from all over the map, or a search from one end could stop early and seem quick.
   codes = map.entries().map(entry => "{entry.code}")
   for step in 0..calls_per_run {
     number = step * count / calls_per_run
     code = codes[number]
-    slipped = damaged(edit rng, code, (min_distance - 1) / 2, '!')
+    misread = damaged(edit rng, code, (min_distance - 1) / 2, '!')
     smudged = damaged(edit rng, code, 1, '?')
     half_smudged = damaged(edit rng, code, min_distance / 2, '?')
     unknown = damaged(edit rng, code, min_distance, '!')
     expect match call {
       some(:exact) => leads_to(map.lookup(code), number)
-      some(:slipped) => leads_to(map.lookup(slipped), number)
+      some(:misread) => leads_to(map.lookup(misread), number)
       some(:smudged) => leads_to(map.lookup(smudged), number)
       some(:half_smudged) => leads_to(map.lookup(half_smudged), number)
       some(:unknown) => map.lookup(unknown) is :unknown
@@ -35,6 +33,11 @@ fn run(shape: Size, count: Size, call: Call?) {
   }
 }
 
+fn is_accepted(edit map: CodeMap<Int>, code: Str) -> Bool {
+  map.insert(code, 0) catch _ { return false }
+  true
+}
+
 // A typed map's calls that involve slips.
 type TypedCall = swap | drop | addition | smudged_drop | refusal
 
@@ -42,10 +45,7 @@ type TypedCall = swap | drop | addition | smudged_drop | refusal
 fn run_typed(count: Size, call: TypedCall?) {
   (pattern, min_distance) = typed_shapes[0]
   var rng = random.new(1), map = CodeMap<Int>.new(pattern.size, min_distance, typed: true)
-  while map.size < count {
-    map.insert(random_code(edit rng, pattern), map.size) catch _ {}
-  }
-
+  fill(edit map, edit rng, pattern, count)
   codes = map.entries().map(entry => "{entry.code}")
   for step in 0..calls_per_run {
     number = step * count / calls_per_run
@@ -70,10 +70,7 @@ fn run_typed(count: Size, call: TypedCall?) {
 fn run_with_group(count: Size, adds_group: Bool, looks_up: Bool) {
   (pattern, min_distance) = typed_shapes[0]
   var rng = random.new(1), map = CodeMap<Int>.new(pattern.size, min_distance, typed: true)
-  while map.size < count {
-    map.insert(random_code(edit rng, pattern), map.size) catch _ {}
-  }
-
+  fill(edit map, edit rng, pattern, count)
   if adds_group { map.add_look_alikes("O0") }
   readings = map.entries().map(entry => entry.code.replace("0", if adds_group { "O" } else { "0" }))
   for step in 0..calls_per_run {
@@ -85,20 +82,14 @@ fn run_with_group(count: Size, adds_group: Bool, looks_up: Bool) {
 // Fills a map with `count` codes, whose format changes halfway.
 fn fill_in_two_formats(count: Size) {
   var rng = random.new(1), map = CodeMap<Int>.new(length: 22, min_distance: 3)
-  while map.size < count {
-    pattern = if map.size < count / 2 { "WAREHOUSE-07-#########" } else { "##-##-##-##/PALLETS-07" }
-    map.insert(random_code(edit rng, pattern), map.size) catch _ {}
-  }
+  fill(edit map, edit rng, "WAREHOUSE-07-#########", count / 2)
+  fill(edit map, edit rng, "##-##-##-##/PALLETS-07", count)
 }
 
-const long_text = "WAREHOUSE-07/AISLE-12/RETURNS/2027/PARCEL/"
-
+// Returns a map at distance 3 that has `count` random codes.
 fn filled(pattern: Str, count: Size, typed: Bool) -> CodeMap<Int> {
   var rng = random.new(1), map = CodeMap<Int>.new(pattern.size, 3, typed: typed)
-  while map.size < count {
-    map.insert(random_code(edit rng, pattern), map.size) catch _ {}
-  }
-
+  fill(edit map, edit rng, pattern, count)
   map
 }
 
@@ -147,11 +138,6 @@ fn run_with_smudged_text(count: Size, typed: Bool, looks_up: Bool) {
     found = map.lookup("{code[..3]}???{code[6..]}")
     expect found is :candidates(_) and leads_to(found, count / 2)
   }
-}
-
-fn is_accepted(edit map: CodeMap<Int>, code: Str) -> Bool {
-  map.insert(code, 0) catch _ { return false }
-  true
 }
 
 test "each call whose work is counted gives the right answer" {
