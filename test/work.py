@@ -1,10 +1,13 @@
 #!/usr/bin/env python3
-# Checks that each call uses the index, by counting its work in a small map and in a large one. A
-# scan gives the same answers, so no other test would notice one. Unlike a time, a count of work
-# doesn't depend on the machine or its load.
+# Checks that each call uses the index, and that groups and fixed text cost little, by counting the
+# work of the functions in bench/main.tests. A scan gives the same answers, so no other test would
+# notice one. Unlike a time, a count of work doesn't depend on the machine or its load.
+#
+# Each check yields Ratios, and `main` reports them all. To add one, list it in CHECKS.
 import json
 import subprocess
 import sys
+from typing import NamedTuple
 
 SMALL, LARGE = 300, 9600  # Neither is just below a power of two, where an insert is slow.
 MAX_GROWTH = 4            # A scan's work would grow about 32 times.
@@ -12,86 +15,138 @@ MAX_GROUP_COST = 1.25
 MAX_SMUDGE_COST = 4       # Against the same lookup in a map that isn't typed.
 MAX_TEXT_COST = 1.25      # Against what the same fixed text costs a map that isn't typed.
 
-
-def work_of(line):
-    """Returns the work of a call into bench/main.tests, by the choices of its `each`, if any."""
-    command = ["stet", "eval", "bench/main.stet", "--cost", "--json", "--for", "5m", line]
-    report = json.loads(subprocess.run(command, stdout=subprocess.PIPE, check=True).stdout)
-    [result] = report["lines"]
-    assert result["is_complete"] and result["cases"], result
-    assert all(case["ending"] == "finished" for case in result["cases"]), result
-    return {tuple(case["choices"]): case["work"] for case in result["cases"]}
+EITHER = "each(false, true)"
 
 
-def work(count, calls):
-    """Returns the work of `run`, by the shape's number and the call, if any."""
-    return work_of(f"run(each(0..shapes.size), {count}, {calls})")
+class Ratio(NamedTuple):
+    name: str
+    times: float
+    limit: float
 
 
-def work_by_call(count):
-    filling = work(count, "none")
-    by_call = {(shape, "filling, per code"): total / count for (shape,), total in filling.items()}
-    for (shape, call), total in work(count, "each(Call.all)").items():
-        by_call[shape, call] = total - filling[shape,]
-    [typed_filling] = work_of(f"run_typed({count}, none)").values()
-    by_call["typed", "filling, per code"] = typed_filling / count
-    for (call,), total in work_of(f"run_typed({count}, each(TypedCall.all))").items():
-        by_call["typed", call] = total - typed_filling
-    return by_call
+class Work:
+    """Calls a function of bench/main.tests, once for each choice of the arguments that are an
+    `each`. Call the result with one choice for each of those, by name, to get that run's work."""
+
+    def __init__(self, function, **arguments):
+        line = f"{function}({', '.join(f'{name}: {value}' for name, value in arguments.items())})"
+        command = ["stet", "eval", "bench/main.stet", "--cost", "--json", "--for", "5m", line]
+        report = json.loads(subprocess.run(command, stdout=subprocess.PIPE, check=True).stdout)
+        [result] = report["lines"]
+        assert result["is_complete"] and result["cases"], result
+        assert all(case["ending"] == "finished" for case in result["cases"]), result
+
+        varied = [name for name, value in arguments.items() if str(value).startswith("each(")]
+        self.runs = [(dict(zip(varied, case["choices"])), case["work"]) for case in result["cases"]]
+
+    def __call__(self, **choices):
+        wanted = {name: str(choice).lower() for name, choice in choices.items()}  # As Stet prints.
+        [work] = [work for chosen, work in self.runs if chosen == wanted]
+        return work
+
+    def choices(self, name):
+        return list(dict.fromkeys(chosen[name] for chosen, _ in self.runs))
 
 
-small, large = work_by_call(SMALL), work_by_call(LARGE)
-growth = {key: large[key] / small[key] for key in small}
-for (shape, call), times in sorted(growth.items()):
-    print(f"shape {shape}, {call}: {times:.1f} times the work")
-
-too_slow = [key for key, times in growth.items() if times > MAX_GROWTH]
-if too_slow:
-    sys.exit(f"work grew more than {MAX_GROWTH} times for {too_slow}")
-
-# The format changes just as the map doubles, so the old segments have the longest time to do harm.
-before, after = work_of("fill_in_two_formats(each(512, 16384))").values()
-times = after / before / 32
-print(f"filling in two formats, per code: {times:.1f} times the work")
-if times > MAX_GROWTH:
-    sys.exit(f"work grew more than {MAX_GROWTH} times after a change of format")
-
-# Adding a group may take about as long as filling the map did, and mustn't slow down a lookup.
-filled, looked_up, added, added_and_looked_up = work_of(
-    f"run_with_group({LARGE}, each(false, true), each(false, true))"
-).values()
-for name, times in [
-    ("adding a group, against filling", (added - filled) / filled),
-    ("a lookup after adding a group", (added_and_looked_up - added) / (looked_up - filled)),
-]:
-    print(f"{name}: {times:.2f} times the work")
-    if times > MAX_GROUP_COST:
-        sys.exit(f"{name}: more than {MAX_GROUP_COST} times the work")
+def untyped_work_by_call(count):
+    shapes = "each(0..shapes.size)"
+    filling = Work("run", shape=shapes, count=count, call="none")
+    total = Work("run", shape=shapes, count=count, call="each(Call.all)")
+    for shape in total.choices("shape"):
+        yield f"shape {shape}, filling per code", filling(shape=shape) / count
+        for call in total.choices("call"):
+            yield f"shape {shape}, {call}", total(shape=shape, call=call) - filling(shape=shape)
 
 
-def slowed_by_fixed_text(name, call, choices):
-    """Returns the cases where fixed text slows the filling of a typed map too much."""
-    works = work_of(f"{call}(3000, {choices}, each(false, true), each(false, true))")
+def typed_work_by_call(count):
+    filling = Work("run_typed", count=count, call="none")
+    total = Work("run_typed", count=count, call="each(TypedCall.all)")
+    yield "typed, filling per code", filling() / count
+    for call in total.choices("call"):
+        yield f"typed, {call}", total(call=call) - filling()
+
+
+def check_growth():
+    """No call takes much more work in a large map than in a small one."""
+    for work_by_call in (untyped_work_by_call, typed_work_by_call):
+        small, large = dict(work_by_call(SMALL)), dict(work_by_call(LARGE))
+        for name in small:
+            yield Ratio(f"{name}, large against small", large[name] / small[name], MAX_GROWTH)
+
+
+def check_change_of_format():
+    """The format changes just as the map doubles, so the old segments have longest to do harm."""
+    small, large = 512, 16384
+    work = Work("fill_in_two_formats", count=f"each({small}, {large})")
+    times = (work(count=large) / large) / (work(count=small) / small)
+    yield Ratio("two formats, filling per code, large against small", times, MAX_GROWTH)
+
+
+def check_added_group():
+    """Adding a group may take about as long as filling the map did, and mustn't slow a lookup."""
+    work = Work("run_with_group", count=LARGE, adds_group=EITHER, looks_up=EITHER)
+
+    def lookups(adds_group):
+        without = work(adds_group=adds_group, looks_up=False)
+        return work(adds_group=adds_group, looks_up=True) - without
+
+    filling = work(adds_group=False, looks_up=False)
+    adding = work(adds_group=True, looks_up=False) - filling
+    yield Ratio("adding a group, against filling", adding / filling, MAX_GROUP_COST)
+
+    times = lookups(adds_group=True) / lookups(adds_group=False)
+    yield Ratio("a lookup after adding a group, against before", times, MAX_GROUP_COST)
+
+
+def check_fixed_text():
+    """Fixed text slows the filling of a typed map little more than that of an untyped one."""
+    for function, argument, choices in [
+        ("fill_with_long_text", "is_prefix", EITHER),
+        ("fill_with_drawn_text", "seed", "each(0..40)"),
+    ]:
+        work = Work(function, count=3000, **{argument: choices}, typed=EITHER, has_text=EITHER)
+
+        def slowdown(**case):
+            return work(**case, has_text=True) / work(**case, has_text=False)
+
+        for choice in work.choices(argument):
+            case = {argument: choice}
+            times = slowdown(**case, typed=True) / slowdown(**case, typed=False)
+            name = f"{function}, {argument} {choice}, typed slowdown against untyped"
+            yield Ratio(name, times, MAX_TEXT_COST)
+
+
+def check_smudged_text():
+    """Marks in fixed text don't make a typed lookup scan the codes once for each position."""
+    work = Work("run_with_smudged_text", count=LARGE, typed=EITHER, looks_up=EITHER)
+
+    def lookup(typed):
+        return work(typed=typed, looks_up=True) - work(typed=typed, looks_up=False)
+
+    times = lookup(typed=True) / lookup(typed=False)
+    yield Ratio("a smudge in fixed text, typed against untyped", times, MAX_SMUDGE_COST)
+
+
+CHECKS = [
+    check_growth,
+    check_change_of_format,
+    check_added_group,
+    check_fixed_text,
+    check_smudged_text,
+]
+
+
+def main():
     too_slow = []
-    for case in dict.fromkeys(case for case, _, _ in works):
-        untyped, typed = (
-            works[case, typed, "true"] / works[case, typed, "false"] for typed in ("false", "true")
-        )
-        print(f"{name} {case}: {typed:.2f} times the work if typed, and {untyped:.2f} if not")
-        if typed > MAX_TEXT_COST * untyped:
-            too_slow.append(f"{name} {case}")
-    return too_slow
+    for check in CHECKS:
+        for ratio in check():
+            line = f"{ratio.name}: {ratio.times:.2f} times, with a limit of {ratio.limit}"
+            print(line)
+            if ratio.times > ratio.limit:
+                too_slow.append(line)
+    if too_slow:
+        sys.exit("\n".join(["These take too much work:", *too_slow]))
 
 
-too_slow = slowed_by_fixed_text("long text, is_prefix", "fill_with_long_text", "each(false, true)")
-too_slow += slowed_by_fixed_text("drawn text, seed", "fill_with_drawn_text", "each(0..40)")
-if too_slow:
-    sys.exit(f"fixed text slows a typed map far more than an untyped one, for {too_slow}")
-
-untyped, untyped_and_lookup, typed, typed_and_lookup = work_of(
-    f"run_with_smudged_text({LARGE}, each(false, true), each(false, true))"
-).values()
-times = (typed_and_lookup - typed) / (untyped_and_lookup - untyped)
-print(f"a smudge in fixed text: {times:.1f} times the work if typed")
-if times > MAX_SMUDGE_COST:
-    sys.exit(f"a smudge in fixed text: more than {MAX_SMUDGE_COST} times the work if typed")
+if __name__ == "__main__":
+    main()
