@@ -16,7 +16,7 @@ fn main() {
   // Prints "the code differs from K70M1X in only 2 positions".
   bins.insert("K7OM2Z", "hinges") catch refusal { Console.print("{refusal}") }
 
-  // O counts as 0, ? is unreadable, and Y is a slip. Prints "bolts, corrected to K70M1X".
+  // O counts as 0, ? is unreadable, and Y is wrong. Prints "bolts, corrected to K70M1X".
   match bins.lookup("K7OM?Y") {
     :exact(bin) => Console.print(bin.value)
     :corrected(bin) => Console.print("{bin.value}, corrected to {bin.code}")

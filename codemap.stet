@@ -7,6 +7,7 @@ part laws
 
 must not panic
 
+import ./bigrams { Bigrams }
 import ./distance {
   Symbol, count_unreadable, count_wrong, is_readable, no_more_wrong, triangle_inequality,
   unreadable_symbols, wrong_symbols,
@@ -14,7 +15,6 @@ import ./distance {
 import ./drops { Drops }
 import ./index { Index, is_increasing }
 import ./look_alikes { characters_of, is_undeclared }
-import ./pairs { Pairs }
 import ./scheme { Scheme }
 import ./slip_search { can_search, find_slips, oldest_confusable }
 import ./slips {
@@ -26,8 +26,8 @@ import ./slips {
 pub type CodeMap<T: Owned> {
   scheme: Scheme,
   index: Index,
-  drops: Drops,  // This and `pairs` stay empty unless the map is typed.
-  pairs: Pairs,
+  drops: Drops,  // This and `bigrams` stay empty unless the map is typed.
+  bigrams: Bigrams,
   spellings: List<Text>,
   values: List<T?>,         // A retired code's value is none.
   pub readonly size: Size,  // The number of live codes.
@@ -40,7 +40,7 @@ pub type CodeMap<T: Owned> {
   }
 
   claim if @scheme.is_typed {
-    every code in @index.codes { @drops.covers(code) and @pairs.covers(code) }
+    every code in @index.codes { @drops.covers(code) and @bigrams.covers(code) }
   }
 
   // Every two stored codes, live or retired, differ in at least the chosen number of positions.
@@ -200,7 +200,7 @@ fn CodeMap.empty(scheme: Scheme) -> CodeMap<T> {
     scheme,
     index: Index.new(scheme.length, scheme.min_distance),
     drops: Drops.new(),
-    pairs: Pairs.new(),
+    bigrams: Bigrams.new(),
     spellings: [],
     values: [],
     size: 0,
@@ -232,11 +232,11 @@ pub fn CodeMap.add_look_alikes(edit self, group: Str) fails GroupError {
     return
   }
 
-  CodeMap { scheme, index, drops, pairs, .. } = take @reindexed(group)
+  CodeMap { scheme, index, drops, bigrams, .. } = take @reindexed(group)
   @scheme = scheme
   @index = index
   @drops = drops
-  @pairs = pairs
+  @bigrams = bigrams
 }
 
 // Stores every code again in a new map that has the group, which checks each against the older
@@ -302,7 +302,7 @@ fn CodeMap.store(edit self, code: Str, take value: T?) fails Refusal {
   symbols = @scheme.symbols(code)
   if @scheme.is_typed {
     @drops.add(symbols, older: @index.codes)
-    @pairs.add(symbols)
+    @bigrams.add(symbols)
   }
 
   @index.add(symbols)
@@ -334,8 +334,9 @@ pub fn CodeMap.refusal(self, code: Str) -> Refusal? {
   }
 
   if not @scheme.is_typed { return none }
-  prove @keeps_distance(code) and can_search(@index, @drops, @pairs, symbols, @scheme.min_distance)
-  rival = try oldest_confusable(@index, @drops, @pairs, symbols, @scheme.min_distance)
+  prove @keeps_distance(code)
+    and can_search(@index, @drops, @bigrams, symbols, @scheme.min_distance)
+  rival = try oldest_confusable(@index, @drops, @bigrams, symbols, @scheme.min_distance)
   :confusable(Rival { code: @spellings[rival], is_retired: @values[rival] is none })
 }
 
@@ -455,7 +456,7 @@ pub fn CodeMap.lookup(self, reading: Str) -> Lookup<T> {
   }
 
   // Unreadable positions don't lower the number of wrong symbols that we allow for. If they did, a
-  // smudged reading with one slip could be corrected into another code that fits what's left.
+  // smudged reading with one wrong symbol could be corrected into another code that fits the rest.
   likely = @index.within(symbols, @scheme.correctable())
 
   // Without unreadable positions, two likely codes would be too close to each other.

@@ -261,7 +261,7 @@ test "a reading of a retired code isn't corrected into the live one beside it" {
   _ = map.retire("AAAAAA")
   expect described(map.lookup(each("AAAAAA", "AAAAAB", "?AAAAA"))) == "retired AAAAAA"
 
-  // With one slip and two smudges, all that's left of it fits the live code.
+  // With one wrong symbol and two smudges, all that's left of it fits the live code.
   expect described(map.lookup("AAA??B")) == "AAABBB=nut [0] or retired AAAAAA [1]"
 }
 

@@ -5,8 +5,8 @@ fn least_wrong(reading: [Symbol], code: [Symbol]) -> u8 {
   Sketch.new(lanes, reading).least_wrong(Sketch.new(lanes, code))
 }
 
-test "a sketch never overstates the wrong symbols" (pairs: List<(Symbol, Symbol)>) {
-  (reading, code) = (pairs.map(pair => pair.0), pairs.map(pair => pair.1))
+test "a sketch never overstates the wrong symbols" (positions: List<(Symbol, Symbol)>) {
+  (reading, code) = (positions.map(each => each.0), positions.map(each => each.1))
   expect least_wrong(reading, code) <= count_wrong(reading, code)
 }
 

@@ -1,8 +1,8 @@
 // Finds the stored codes that a typing slip links to a reading, or to a new code.
+import ./bigrams { Bigrams }
 import ./distance { Symbol, is_readable, unreadable_symbols, wrong_symbols }
 import ./drops { Drops }
 import ./index { Index, is_increasing }
-import ./pairs { Pairs }
 import ./slips {
   are_confusable, count_typed_wrong, explains, explains_drop, explains_swap, has_slip, is_slip,
   is_slip_at, other_swaps_are_drops, own_slips_suffice, shares_swap, short_slip_is_a_drop,
@@ -46,13 +46,13 @@ pub fn find_slips(index: Index, reading: [Symbol]) -> List<Size> {
 pub fn oldest_confusable(
   index: Index,
   drops: Drops,
-  pairs: Pairs,
+  bigrams: Bigrams,
   code: [Symbol],
   min_distance: Size,
 ) -> Size? {
   require code.size == index.length()
   claim if result is some(id) { id < index.codes.size }
-  claim if can_search(index, drops, pairs, code, min_distance) {
+  claim if can_search(index, drops, bigrams, code, min_distance) {
     (if result is some(id) { are_confusable(code, index.codes[id], min_distance) })
       and every older in 0..(result else index.codes.size) {
         not are_confusable(code, index.codes[older], min_distance)
@@ -64,9 +64,9 @@ pub fn oldest_confusable(
   var found = find_explaining_drops(index, drops, code)
 
   // From a distance of 5, a swap can be corrected as two wrong symbols, so it's already safe.
-  if min_distance < 5 { found.append(find_explaining_swaps(index, pairs, code)) }
+  if min_distance < 5 { found.append(find_explaining_swaps(index, bigrams, code)) }
 
-  prove if can_search(index, drops, pairs, code, min_distance) {
+  prove if can_search(index, drops, bigrams, code, min_distance) {
     every id, other in index.codes { found.has(id) == are_confusable(code, other, min_distance) }
   } by {
     prove every id, other in index.codes {
@@ -126,7 +126,7 @@ fn find_explaining_drops(index: Index, drops: Drops, code: [Symbol]) -> List<Siz
   found
 }
 
-fn find_explaining_swaps(index: Index, pairs: Pairs, code: [Symbol]) -> List<Size> {
+fn find_explaining_swaps(index: Index, bigrams: Bigrams, code: [Symbol]) -> List<Size> {
   require code.size == index.length()
   claim every id in result { id < index.codes.size }
   claim every id, other in index.codes {
@@ -136,7 +136,7 @@ fn find_explaining_swaps(index: Index, pairs: Pairs, code: [Symbol]) -> List<Siz
   }
 
   claim every id, other in index.codes {
-    if pairs.covers(other) and any at in 0..code.size - 1 { shares_swap(code, other, at) } {
+    if bigrams.covers(other) and any at in 0..code.size - 1 { shares_swap(code, other, at) } {
       result.has(id)
     }
   }
@@ -145,7 +145,7 @@ fn find_explaining_swaps(index: Index, pairs: Pairs, code: [Symbol]) -> List<Siz
 
   var found = List<Size>()
   for at in 0..code.size - 1 {
-    if code[at] != code[at + 1] and pairs.may_have(at, code[at + 1], code[at]) {
+    if code[at] != code[at + 1] and bigrams.may_have(at, code[at + 1], code[at]) {
       found.append(find_one_off(index, swapped(code, at)))
     }
   }
@@ -176,18 +176,18 @@ fn find_one_off(index: Index, reading: [Symbol]) -> List<Size> {
   found
 }
 
-// The code keeps its distance from the stored ones, and their drops and pairs are all known.
+// The code keeps its distance from the stored ones, and their drops and bigrams are all known.
 pub spec fn can_search(
   index: Index,
   drops: Drops,
-  pairs: Pairs,
+  bigrams: Bigrams,
   code: [Symbol],
   min_distance: Int,
 ) -> Bool {
   is_readable(code) and min_distance >= 3 and every other in index.codes {
     is_readable(other)
       and drops.covers(other)
-      and pairs.covers(other)
+      and bigrams.covers(other)
       and wrong_symbols(code, other) >= min_distance
   }
 }

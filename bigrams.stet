@@ -1,15 +1,16 @@
-// Remembers which two symbols stand side by side in the stored codes, at each position.
+// Remembers the stored codes' bigrams at each position. A bigram is two symbols side by side.
 //
-// A swap in a code's fixed text makes a pair that no stored code has there, so it needs no search.
+// A swap in a code's fixed text makes a bigram that no stored code has there, so it needs no
+// search.
 import bitset { BitSet }
 import ./distance { Symbol }
 
-// Pairs may share a bit, so it can take one for a stored pair by mistake, but never misses one.
-pub type Pairs { bits_at: List<BitSet> }
+// Bigrams may share a bit, so it can take one for a stored one by mistake, but never misses one.
+pub type Bigrams { bits_at: List<BitSet> }
 
-pub fn Pairs.new() -> Pairs { Pairs { bits_at: [] } }
+pub fn Bigrams.new() -> Bigrams { Bigrams { bits_at: [] } }
 
-pub fn Pairs.add(edit self, code: [Symbol]) {
+pub fn Bigrams.add(edit self, code: [Symbol]) {
   claim @covers(code) and @keeps(old self)
 
   @bits_at.grow_to(code.size, BitSet())
@@ -17,7 +18,7 @@ pub fn Pairs.add(edit self, code: [Symbol]) {
 }
 
 // Whether a stored code may have `first` at this position, and `second` at the next.
-pub fn Pairs.may_have(self, at: Size, first: Symbol, second: Symbol) -> Bool {
+pub fn Bigrams.may_have(self, at: Size, first: Symbol, second: Symbol) -> Bool {
   at < @bits_at.size and @bits_at[at].has(bit_of(first, second))
 }
 
@@ -25,13 +26,13 @@ fn bit_of(first: Symbol, second: Symbol) -> Size { (37 * Int(first) + second) % 
 
 // The claims above are written in terms of these definitions.
 
-pub spec fn Pairs.covers(self, code: [Symbol]) -> Bool {
+pub spec fn Bigrams.covers(self, code: [Symbol]) -> Bool {
   every at in 0..code.size - 1 {
     at < @bits_at.size and @bits_at[at].has(bit_of(code[at], code[at + 1]))
   }
 }
 
-pub spec fn Pairs.keeps(self, before: Pairs) -> Bool {
+pub spec fn Bigrams.keeps(self, before: Bigrams) -> Bool {
   before.bits_at.size <= @bits_at.size and every at, bits in before.bits_at {
     every bit: Int {
       if bits.has(bit) { @bits_at[at].has(bit) }
