@@ -7,16 +7,14 @@ part laws
 
 must not panic
 
-import ./bigrams { Bigrams }
 import ./distance {
   Symbol, count_unreadable, count_wrong, is_readable, no_more_wrong, triangle_inequality,
   unreadable_symbols, wrong_symbols,
 }
-import ./drops { Drops }
 import ./index { Index, is_increasing }
 import ./look_alikes { characters_of, is_undeclared }
 import ./scheme { Scheme }
-import ./slip_search { can_search, find_slips, oldest_confusable }
+import ./slip_search { SlipFilter, can_search, find_slips, oldest_confusable }
 import ./slips {
   are_confusable, count_typed_wrong, is_slip, is_slip_at, shared_reading_confuses,
   smudged_swap_confuses,
@@ -26,8 +24,7 @@ import ./slips {
 pub type CodeMap<T: Owned> {
   scheme: Scheme,
   index: Index,
-  drops: Drops,  // This and `bigrams` stay empty unless the map is typed.
-  bigrams: Bigrams,
+  slip_filter: SlipFilter,  // This stays empty unless the map is typed.
   spellings: List<Text>,
   values: List<T?>,         // A retired code's value is none.
   pub readonly size: Size,  // The number of live codes.
@@ -40,7 +37,7 @@ pub type CodeMap<T: Owned> {
   }
 
   claim if @scheme.is_typed {
-    every code in @index.codes { @drops.covers(code) and @bigrams.covers(code) }
+    every code in @index.codes { @slip_filter.covers(code) }
   }
 
   // Every two stored codes, live or retired, differ in at least the chosen number of positions.
@@ -199,8 +196,7 @@ fn CodeMap.empty(scheme: Scheme) -> CodeMap<T> {
   CodeMap {
     scheme,
     index: Index.new(scheme.length, scheme.min_distance),
-    drops: Drops.new(),
-    bigrams: Bigrams.new(),
+    slip_filter: SlipFilter.new(),
     spellings: [],
     values: [],
     size: 0,
@@ -232,11 +228,10 @@ pub fn CodeMap.add_look_alikes(edit self, group: Str) fails GroupError {
     return
   }
 
-  CodeMap { scheme, index, drops, bigrams, .. } = take @reindexed(group)
+  CodeMap { scheme, index, slip_filter, .. } = take @reindexed(group)
   @scheme = scheme
   @index = index
-  @drops = drops
-  @bigrams = bigrams
+  @slip_filter = slip_filter
 }
 
 // Stores every code again in a new map that has the group, which checks each against the older
@@ -300,11 +295,7 @@ fn CodeMap.store(edit self, code: Str, take value: T?) fails Refusal {
 
   if @refusal(code) is some(reason) { fail reason }
   symbols = @scheme.symbols(code)
-  if @scheme.is_typed {
-    @drops.add(symbols, older: @index.codes)
-    @bigrams.add(symbols)
-  }
-
+  if @scheme.is_typed { @slip_filter.add(symbols, older: @index.codes) }
   @index.add(symbols)
   @spellings.push(code)
   if value is not none { @size += 1 }
@@ -334,9 +325,8 @@ pub fn CodeMap.refusal(self, code: Str) -> Refusal? {
   }
 
   if not @scheme.is_typed { return none }
-  prove @keeps_distance(code)
-    and can_search(@index, @drops, @bigrams, symbols, @scheme.min_distance)
-  rival = try oldest_confusable(@index, @drops, @bigrams, symbols, @scheme.min_distance)
+  prove @keeps_distance(code) and can_search(@index, @slip_filter, symbols, @scheme.min_distance)
+  rival = try oldest_confusable(@index, @slip_filter, symbols, @scheme.min_distance)
   :confusable(Rival { code: @spellings[rival], is_retired: @values[rival] is none })
 }
 

@@ -9,6 +9,25 @@ import ./slips {
   shortened, swap_is_two_wrong, swapped, undo_slip,
 }
 
+// What a typed map remembers of its codes, so that `oldest_confusable` can skip the searches for
+// most of a new code's drops and swaps. It may call for a needless search, but never skips a needed
+// one.
+pub type SlipFilter { drops: Drops, bigrams: Bigrams }
+
+pub fn SlipFilter.new() -> SlipFilter { SlipFilter { drops: Drops.new(), bigrams: Bigrams.new() } }
+
+// `older` has all the codes that were added before this one.
+pub fn SlipFilter.add(edit self, code: [Symbol], older: [List<Symbol>]) {
+  proved require every other in older { other.size == code.size }
+  claim @covers(code)
+  claim every other in older {
+    if (old self).covers(other) { @covers(other) }
+  }
+
+  @drops.add(code, older)
+  @bigrams.add(code)
+}
+
 // Returns the ids of the codes that the reading is one typing slip from, in increasing order.
 pub fn find_slips(index: Index, reading: [Symbol]) -> List<Size> {
   claim is_increasing(result) and every id in result { id < index.codes.size }
@@ -45,14 +64,13 @@ pub fn find_slips(index: Index, reading: [Symbol]) -> List<Size> {
 // if some stored code has those two symbols there, in that order.
 pub fn oldest_confusable(
   index: Index,
-  drops: Drops,
-  bigrams: Bigrams,
+  filter: SlipFilter,
   code: [Symbol],
   min_distance: Size,
 ) -> Size? {
   require code.size == index.length()
   claim if result is some(id) { id < index.codes.size }
-  claim if can_search(index, drops, bigrams, code, min_distance) {
+  claim if can_search(index, filter, code, min_distance) {
     (if result is some(id) { are_confusable(code, index.codes[id], min_distance) })
       and every older in 0..(result else index.codes.size) {
         not are_confusable(code, index.codes[older], min_distance)
@@ -61,12 +79,14 @@ pub fn oldest_confusable(
 
   claim if is_readable(code) and index.segment_count() >= 3 { Index.scan never called }
 
-  var found = find_explaining_drops(index, drops, code)
+  var found = find_explaining_drops(index, filter.drops, code)
 
   // From a distance of 5, a swap can be corrected as two wrong symbols, so it's already safe.
-  if min_distance < 5 { found.append(find_explaining_swaps(index, bigrams, code)) }
+  if min_distance < 5 {
+    found.append(find_explaining_swaps(index, filter.bigrams, code))
+  }
 
-  prove if can_search(index, drops, bigrams, code, min_distance) {
+  prove if can_search(index, filter, code, min_distance) {
     every id, other in index.codes { found.has(id) == are_confusable(code, other, min_distance) }
   } by {
     prove every id, other in index.codes {
@@ -176,18 +196,20 @@ fn find_one_off(index: Index, reading: [Symbol]) -> List<Size> {
   found
 }
 
-// The code keeps its distance from the stored ones, and their drops and bigrams are all known.
+// The claims above are written in terms of these definitions.
+
+pub spec fn SlipFilter.covers(self, code: [Symbol]) -> Bool {
+  @drops.covers(code) and @bigrams.covers(code)
+}
+
+// The code keeps its distance from the stored ones, and the filter knows them all.
 pub spec fn can_search(
   index: Index,
-  drops: Drops,
-  bigrams: Bigrams,
+  filter: SlipFilter,
   code: [Symbol],
   min_distance: Int,
 ) -> Bool {
   is_readable(code) and min_distance >= 3 and every other in index.codes {
-    is_readable(other)
-      and drops.covers(other)
-      and bigrams.covers(other)
-      and wrong_symbols(code, other) >= min_distance
+    is_readable(other) and filter.covers(other) and wrong_symbols(code, other) >= min_distance
   }
 }
