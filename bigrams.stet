@@ -22,6 +22,9 @@ pub fn Bigrams.may_have(self, at: Size, first: Symbol, second: Symbol) -> Bool {
   at < @bits_at.size and @bits_at[at].has(bit_of(first, second))
 }
 
+// Any numbers here give the same answers, and only change how often bigrams share a bit. With 1024
+// bits, a position takes 128 bytes. With 37, no two bigrams of digits share a bit, nor any two of
+// capital letters. Nor does an ASCII bigram share one with its swap, which is what's asked about.
 fn bit_of(first: Symbol, second: Symbol) -> Size { (37 * Int(first) + second) % 1024 }
 
 // The claims above are written in terms of these definitions.

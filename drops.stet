@@ -87,6 +87,10 @@ fn drop_hashes(fixed_text: FixedText, code: [Symbol]) -> List<u64> {
 // What a symbol adds to a drop's hash. In the code, it was at this position or at the next.
 fn term(fixed_text: FixedText, at: Size, symbol: Symbol) -> u64 {
   if fixed_text.has(at, symbol) or fixed_text.has(at + 1, symbol) { return 0 }
+
+  // Scrambled once, a term is nearly a sum of a part for the position and a part for the symbol. So
+  // drops with the same symbols in another order would often share a hash, which drops.tests
+  // notices.
   scrambled(scrambled((u64(at + 1) <<% 32) | u64(symbol)))
 }
 

@@ -7,9 +7,15 @@ pub spec fn explains_drop(code: [Symbol], other: [Symbol], at: Int) -> Bool {
   0 <= at < code.size and is_slip(code.without(at), other)
 }
 
+// The reading has at most one wrong symbol, or is one typing slip from the code. That's just what a
+// code explains at a minimum distance of 3 or 4. From 5 on, swaps need no search of their own.
+pub spec fn is_one_off(reading: [Symbol], code: [Symbol]) -> Bool {
+  (reading.size == code.size and wrong_symbols(reading, code) <= 1) or is_slip(reading, code)
+}
+
 // One of the first code's swaps is one wrong symbol or one swap from the other code.
 pub spec fn explains_swap(code: [Symbol], other: [Symbol], at: Int) -> Bool {
-  0 <= at < code.size - 1 and explains(other, with_swap(code, at), 3)
+  0 <= at < code.size - 1 and is_one_off(with_swap(code, at), other)
 }
 
 // The swap changes the code, and the other code explains it and has the two symbols as it left

@@ -4,7 +4,7 @@ import ./distance { Symbol, is_readable, unreadable_symbols, wrong_symbols }
 import ./drops { Drops }
 import ./index { Index, is_increasing }
 import ./slips {
-  are_confusable, count_typed_wrong, explains, explains_drop, explains_swap, has_slip, is_slip,
+  are_confusable, count_typed_wrong, explains_drop, explains_swap, has_slip, is_one_off, is_slip,
   is_slip_at, other_swaps_are_drops, own_slips_suffice, shares_swap, short_slip_is_a_drop,
   shortened, swap_is_two_wrong, swapped, undo_slip,
 }
@@ -177,12 +177,12 @@ fn find_explaining_swaps(index: Index, bigrams: Bigrams, code: [Symbol]) -> List
 fn find_one_off(index: Index, reading: [Symbol]) -> List<Size> {
   require reading.size == index.length()
   claim every id in result { id < index.codes.size }
-  claim every id, code in index.codes { result.has(id) == explains(code, reading, 3) }
+  claim every id, code in index.codes { result.has(id) == is_one_off(reading, code) }
   claim if is_readable(reading) and index.segment_count() >= 3 { Index.scan never called }
 
   close = index.within(reading, 2)
   prove every id, code in index.codes {
-    if explains(code, reading, 3) { close.has(id) }
+    if is_one_off(reading, code) { close.has(id) }
   } by {
     swap_is_two_wrong(reading, code)
   }
