@@ -54,16 +54,28 @@ pub fn undo_slip(reading: [Symbol], length: Size, at: Size) -> List<Symbol>? {
 pub fn has_slip(reading: [Symbol], code: [Symbol]) -> Bool {
   claim result == is_slip(reading, code)
 
-  // This is quicker, and rules out nearly every code.
-  if reading.size == code.size and count_wrong(reading, code) > 2 { return false }
+  // Counting is quicker, and rules out nearly every code.
+  if reading.size == code.size {
+    return count_wrong(reading, code) <= 2 and has_swap(reading, code)
+  }
+
+  if (reading.size - code.size).abs() != 1 { return false }
+  (head, tail) = (fitting_head(reading, code), fitting_tail(reading, code))
+  prove if head + tail >= min(reading.size, code.size) { is_slip_at(reading, code, head) }
+  head + tail >= min(reading.size, code.size)
+}
+
+// Whether the reading is the code with two neighbors swapped.
+fn has_swap(reading: [Symbol], code: [Symbol]) -> Bool {
+  require reading.size == code.size
+  claim result == is_slip(reading, code)
 
   (head, tail) = (fitting_head(reading, code), fitting_tail(reading, code))
-  if reading.size + 1 == code.size { return head + tail >= reading.size }
-  if reading.size == code.size + 1 { return head + tail >= code.size }
-  if reading.size != code.size { return false }
-
   for at in max(code.size - tail - 2, 0)..min(head + 1, code.size - 1) {
-    if may_be(reading[at], code[at + 1]) and may_be(reading[at + 1], code[at]) { return true }
+    if may_be(reading[at], code[at + 1]) and may_be(reading[at + 1], code[at]) {
+      prove is_slip_at(reading, code, at)
+      return true
+    }
   }
 
   false
@@ -71,6 +83,10 @@ pub fn has_slip(reading: [Symbol], code: [Symbol]) -> Bool {
 
 // How many of the reading's symbols fit the code, from the start.
 fn fitting_head(reading: [Symbol], code: [Symbol]) -> Size {
+  claim result <= min(reading.size, code.size)
+  claim every at in 0..result { fits(reading[at], code[at]) }
+  claim result == min(reading.size, code.size) or not fits(reading[result], code[result])
+
   limit = min(reading.size, code.size)
   for at in 0..limit {
     if not may_be(reading[at], code[at]) { return at }
@@ -81,6 +97,14 @@ fn fitting_head(reading: [Symbol], code: [Symbol]) -> Size {
 
 // How many fit from the end, if the two ends are lined up.
 fn fitting_tail(reading: [Symbol], code: [Symbol]) -> Size {
+  claim result <= min(reading.size, code.size)
+  claim every at in reading.size - result..reading.size {
+    fits(reading[at], code[at + code.size - reading.size])
+  }
+
+  claim result == min(reading.size, code.size)
+    or not fits(reading[reading.size - 1 - result], code[code.size - 1 - result])
+
   limit = min(reading.size, code.size)
   for back in 0..limit {
     if not may_be(reading[reading.size - 1 - back], code[code.size - 1 - back]) { return back }
@@ -102,16 +126,7 @@ pub fn count_typed_wrong(reading: [Symbol], code: [Symbol]) -> Size {
     }
 
   wrong = count_wrong(reading, code)
-  if wrong != 2 { return wrong }
-
-  // A swap that accounts for two wrong symbols has to start at the first of them.
-  for at in 0..code.size - 1 {
-    if reading[at] != unreadable and reading[at] != code[at] {
-      return if count_wrong(swapped(reading, at), code) == 0 { 1 } else { 2 }
-    }
-  }
-
-  2
+  if wrong == 2 and has_swap(reading, code) { 1 } else { wrong }
 }
 
 // The claims about slips are written in terms of these definitions.
