@@ -55,6 +55,10 @@ pub type CodeMap<T: Owned> {
   // Only a lookup ever scans all the codes.
   claim every pub method except [get, lookup] { Index.scan never called }
 
+// These types have to be declared in this module. If one moved to a private module, an alias here
+// would do for Stet's callers, but a wrapper for another language could no longer pass it on
+// (test/wrapper.sh).
+
 // Why a map couldn't be made.
 pub type SchemeError = distance_out_of_range | mark_is_look_alike | distance_too_small_for_typing
 
@@ -189,6 +193,9 @@ pub fn CodeMap.new(
 
   claim if succeeds { result.spellings.is_empty() }
 
+  if typed and min_distance < 3 { fail :distance_too_small_for_typing }
+  if not (1 <= min_distance <= length) { fail :distance_out_of_range }
+  if look_alikes.any(group => group.char_list().has(unreadable)) { fail :mark_is_look_alike }
   CodeMap<T>.empty(Scheme.new(length, min_distance, look_alikes, unreadable, typed))
 }
 

@@ -1,9 +1,6 @@
 // The settings that all of a map's codes share, and how they turn text into symbols.
-import ./codemap { SchemeError }
 import ./distance { Symbol, unreadable }
-import ./look_alikes {
-  LookAlikes, characters_of, follows_one_more, is_undeclared, listing_loses_nothing,
-}
+import ./look_alikes { LookAlikes, characters_of, follows_one_more, listing_loses_nothing }
 
 pub type Scheme {
   pub readonly length: Size,
@@ -13,24 +10,17 @@ pub type Scheme {
   unreadable_mark: Char,
 } where 1 <= min_distance <= length and (min_distance >= 3 or not is_typed)
 
+// `CodeMap.new` checks the settings first, and says what's wrong with bad ones.
 pub fn Scheme.new(
   length: Size,
   min_distance: Size,
   groups: [Str],
   unreadable_mark: Char,
   is_typed: Bool,
-) -> Scheme fails SchemeError {
-  claim succeeds
-    == (1 <= min_distance <= length
-      and (min_distance >= 3 or not is_typed)
-      and is_undeclared(groups, unreadable_mark))
-  claim if succeeds {
-    result.has_settings(length, min_distance, groups, unreadable_mark, is_typed)
-  }
+) -> Scheme {
+  require 1 <= min_distance <= length, min_distance >= 3 or not is_typed
+  claim result.has_settings(length, min_distance, groups, unreadable_mark, is_typed)
 
-  if is_typed and min_distance < 3 { fail :distance_too_small_for_typing }
-  if not (1 <= min_distance <= length) { fail :distance_out_of_range }
-  if groups.any(group => group.char_list().has(unreadable_mark)) { fail :mark_is_look_alike }
   Scheme { length, min_distance, is_typed, look_alikes: LookAlikes.new(groups), unreadable_mark }
 }
 
