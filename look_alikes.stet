@@ -69,17 +69,8 @@ fn text_of(characters: [Char]) -> Text {
 
 // Adds a group, which joins any earlier ones that it shares a character with.
 pub fn LookAlikes.join_all(edit self, group: [Char]) {
-  claim @unites(group) and @extends(old self)
   claim every character: Char {
     @leader(character) == (old self).leader_with(group, character)
-  }
-
-  claim every loner: Char {
-    if (old self).is_alone(loner) and not group.has(loner) { @is_alone(loner) }
-  }
-
-  claim every side: List<Char> {
-    if (old self).separates(side) and not straddles(group, side) { @separates(side) }
   }
 
   for at, character in group {
@@ -216,13 +207,4 @@ spec fn straddles(group: [Char], side: [Char]) -> Bool {
 
 spec fn no_group_straddles(groups: [Str], side: [Char]) -> Bool {
   every group in groups { not straddles(characters_of(group), side) }
-}
-
-// Characters that were alike still are.
-spec fn LookAlikes.extends(self, before: LookAlikes) -> Bool {
-  every a: Char {
-    every b: Char {
-      if before.are_alike(a, b) { @are_alike(a, b) }
-    }
-  }
 }

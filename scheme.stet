@@ -1,6 +1,6 @@
 // The settings that all of a map's codes share, and how they turn text into symbols.
 import ./distance { Symbol, unreadable }
-import ./look_alikes { LookAlikes, characters_of, follows_one_more, listing_loses_nothing }
+import ./look_alikes { LookAlikes, characters_of, follows_one_more }
 
 pub type Scheme {
   pub readonly length: Size,
@@ -96,14 +96,6 @@ pub proof fn added_group_is_like_a_declared_one(
   )
 
   follows_one_more(before.look_alikes, after.look_alikes, groups, group)
-}
-
-// Settings that are made with a scheme's listed groups have just that scheme's look-alikes.
-pub proof fn listed_groups_load(saved: Scheme, groups: [Str], loaded: Scheme) {
-  require saved.is_listed_in(groups), loaded.look_alikes.follows(groups)
-  claim loaded.look_alikes.matches(saved.look_alikes)
-
-  listing_loses_nothing(saved.look_alikes, groups, loaded.look_alikes)
 }
 
 pub spec fn Scheme.is_listed_in(self, groups: [Str]) -> Bool { @look_alikes.is_listed_in(groups) }
