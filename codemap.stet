@@ -12,7 +12,7 @@ import ./distance {
   unreadable_symbols, wrong_symbols,
 }
 import ./index { Index, is_increasing }
-import ./look_alikes { characters_of, is_undeclared }
+import ./look_alikes { characters_of, is_undeclared, no_group_straddles }
 import ./scheme { Scheme }
 import ./slip_search { SlipFilter, can_search, find_slips, oldest_confusable }
 import ./slips {
@@ -597,15 +597,6 @@ proof fn no_other_explains<T: Owned>(map: CodeMap<T>, reading: Str, own: Size) {
       )
     }
   }
-}
-
-// `get` lends a place, so it can't have claims of its own.
-pub proof fn get_finds_the_stored_value(map: CodeMap<Int>, code: Str) {
-  claim every id, value in map.values {
-    if map.spells(code, id) { map.get(code) == value }
-  }
-
-  claim map.get(code) is none or any id in 0..map.values.size { map.spells(code, id) }
 }
 
 // The claims above are written in terms of these definitions.

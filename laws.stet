@@ -1,7 +1,12 @@
-// What a user can count on from `lookup`. These are worded without its rule for settling on a code,
-// so they wouldn't share a mistake in that rule.
+// What a user can count on, beyond the claims on CodeMap and on each of its calls. A law that has
+// to edit a map can't be a `proof fn`, so it's an `internal fn` that's proved but never called.
 
 part of codemap
+
+// ---- Lookups ----
+
+// These laws are worded without the rule for settling on a code, so they wouldn't share a mistake
+// in that rule.
 
 // Even if unreadable positions are counted as wrong symbols, a reading with fewer than half the
 // minimum distance in them finds its own entry, and nobody is asked to choose from a list.
@@ -80,6 +85,72 @@ pub proof fn typing_slip_finds_its_own_code(
   prove is_slip_at(map.scheme.symbols_of(reading), map.index.codes[own], at)
 }
 
+// This makes each slip from the code, so it wouldn't share a mistake in how `is_slip` spots one.
+spec fn is_mistyped(code: [Symbol], at: Size, typed: [Symbol]) -> Bool {
+  (at + 1 < code.size and typed == code[..at] + [code[at + 1], code[at]] + code[at + 2..])
+    or (at < code.size and typed == code[..at] + code[at + 1..])
+    or (at <= code.size and at < typed.size and typed == code[..at] + [typed[at]] + code[at..])
+}
+
+// ---- Getting a value ----
+
+// `get` lends a place, so it can't have claims of its own.
+pub proof fn get_finds_the_stored_value(map: CodeMap<Int>, code: Str) {
+  claim every id, value in map.values {
+    if map.spells(code, id) { map.get(code) == value }
+  }
+
+  claim map.get(code) is none or any id in 0..map.values.size { map.spells(code, id) }
+}
+
+// `get` lends a place, so it can't claim this itself.
+internal fn edit_through_get(edit map: CodeMap<Int>, code: Str, changed: Int) {
+  claim map.replaces_value(old map, code, changed)
+
+  if edit map.get(code) is some(value) { value = changed }
+}
+
+// ---- Look-alikes ----
+
+// A group that shares no character with another group gets a symbol that no other character has.
+pub proof fn separate_groups_stay_separate(
+  map: CodeMap<Int>,
+  groups: [Str],
+  own: Size,
+  member: Char,
+  outsider: Char,
+) {
+  require map.scheme.look_alikes.follows(groups), own < groups.size
+  require characters_of(groups[own]).has(member), not characters_of(groups[own]).has(outsider)
+  require every other, group in groups {
+    other == own
+      or every character in characters_of(group) { not characters_of(groups[own]).has(character) }
+  }
+
+  claim map.scheme.symbol(member) != map.scheme.symbol(outsider)
+}
+
+// Adding a group gives the settings that `new` claims for the earlier groups and that one together.
+pub proof fn added_group_is_like_a_declared_one(
+  before: CodeMap<Int>,
+  after: CodeMap<Int>,
+  groups: [Str],
+  group: Str,
+) {
+  require before.scheme.look_alikes.follows(groups), after.scheme.adds_to(before.scheme, group)
+  claim after.scheme.has_settings(
+    before.scheme.length,
+    before.scheme.min_distance,
+    groups + [group],
+    before.scheme.unreadable_mark,
+    before.scheme.is_typed,
+  )
+
+  prove every side: List<Char> {
+    if no_group_straddles(groups + [group], side) { after.scheme.look_alikes.separates(side) }
+  }
+}
+
 // A code that explained a reading still does once a group has been added.
 pub proof fn group_keeps_explanation(
   before: CodeMap<Int>,
@@ -113,9 +184,31 @@ pub proof fn group_keeps_explanation(
   }
 }
 
-// This makes each slip from the code, so it wouldn't share a mistake in how `is_slip` spots one.
-spec fn is_mistyped(code: [Symbol], at: Size, typed: [Symbol]) -> Bool {
-  (at + 1 < code.size and typed == code[..at] + [code[at + 1], code[at]] + code[at + 2..])
-    or (at < code.size and typed == code[..at] + code[at + 1..])
-    or (at <= code.size and at < typed.size and typed == code[..at] + [typed[at]] + code[at..])
+// The labels are already printed. Whatever group someone tries to add, a reading that a code
+// explained still gets that code's answer, or if it's smudged, perhaps a list that has the code.
+internal fn add_group_after_printing(edit map: CodeMap<Int>, group: Str, reading: Str, own: Size) {
+  proved require map.is_explained(reading, own)
+  claim map.answers_with(map.lookup(reading), own)
+    or ((old map).unread_in(reading) > 0 and map.offers(map.lookup(reading), own))
+
+  map.add_look_alikes(group) catch _ { return }
+  proof group_keeps_explanation(old map, map, group, reading, own)
+}
+
+// A map that's made with another's listed groups has just that map's look-alikes.
+pub proof fn listing_loses_nothing(saved: CodeMap<Int>, groups: [Str], loaded: CodeMap<Int>) {
+  require saved.scheme.is_listed_in(groups), loaded.scheme.look_alikes.follows(groups)
+  claim loaded.scheme.look_alikes.matches(saved.scheme.look_alikes)
+
+  prove every a: Char {
+    every b: Char {
+      loaded.scheme.look_alikes.are_alike(a, b) == saved.scheme.look_alikes.are_alike(a, b)
+    }
+  } by {
+    if groups.find_where(group => characters_of(group).has(a)) is some(own) {
+      prove no_group_straddles(groups, groups[own].char_list())
+    } else {
+      prove is_undeclared(groups, a)
+    }
+  }
 }

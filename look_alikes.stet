@@ -96,31 +96,6 @@ fn LookAlikes.join(edit self, first: Char, second: Char) {
   @leaders[replaced] = kept
 }
 
-pub proof fn follows_one_more(before: LookAlikes, after: LookAlikes, groups: [Str], group: Str) {
-  require before.follows(groups), after.adds_to(before, characters_of(group))
-  claim after.follows(groups + [group])
-
-  prove every side: List<Char> {
-    if no_group_straddles(groups + [group], side) { after.separates(side) }
-  }
-}
-
-// Look-alikes that are made from a listing are the same as those that were listed.
-pub proof fn listing_loses_nothing(saved: LookAlikes, groups: [Str], loaded: LookAlikes) {
-  require saved.is_listed_in(groups), loaded.follows(groups)
-  claim loaded.matches(saved)
-
-  prove every a: Char {
-    every b: Char { loaded.are_alike(a, b) == saved.are_alike(a, b) }
-  } by {
-    if groups.find_where(group => characters_of(group).has(a)) is some(own) {
-      prove no_group_straddles(groups, groups[own].char_list())
-    } else {
-      prove is_undeclared(groups, a)
-    }
-  }
-}
-
 // The claims above are written in terms of these definitions.
 
 pub spec fn characters_of(text: Str) -> [Char] { text.chars.remaining() }
@@ -191,7 +166,7 @@ spec fn LookAlikes.is_alone(self, loner: Char) -> Bool {
 }
 
 // No character in `side` is like one outside it.
-spec fn LookAlikes.separates(self, side: [Char]) -> Bool {
+pub spec fn LookAlikes.separates(self, side: [Char]) -> Bool {
   every a: Char {
     every b: Char {
       if @are_alike(a, b) { side.has(a) == side.has(b) }
@@ -205,6 +180,6 @@ spec fn straddles(group: [Char], side: [Char]) -> Bool {
     and any character in group { not side.has(character) }
 }
 
-spec fn no_group_straddles(groups: [Str], side: [Char]) -> Bool {
+pub spec fn no_group_straddles(groups: [Str], side: [Char]) -> Bool {
   every group in groups { not straddles(characters_of(group), side) }
 }

@@ -1,13 +1,13 @@
 // The settings that all of a map's codes share, and how they turn text into symbols.
 import ./distance { Symbol, unreadable }
-import ./look_alikes { LookAlikes, characters_of, follows_one_more }
+import ./look_alikes { LookAlikes, characters_of }
 
 pub type Scheme {
   pub readonly length: Size,
   pub readonly min_distance: Size,
   pub readonly is_typed: Bool,  // Whether the map allows for typing slips.
-  look_alikes: LookAlikes,
-  unreadable_mark: Char,
+  pub readonly look_alikes: LookAlikes,
+  pub readonly unreadable_mark: Char,
 } where 1 <= min_distance <= length and (min_distance >= 3 or not is_typed)
 
 // `CodeMap.new` checks the settings first, and says what's wrong with bad ones.
@@ -47,7 +47,7 @@ pub fn Scheme.symbols(self, text: Str) -> List<Symbol> {
   text.char_list().map(character => @symbol(character))
 }
 
-fn Scheme.symbol(self, character: Char) -> Symbol {
+pub fn Scheme.symbol(self, character: Char) -> Symbol {
   claim (result == unreadable) == (character == @unreadable_mark)
   claim if result != unreadable { result == u32(@look_alikes.leader(character)) }
 
@@ -61,42 +61,7 @@ pub fn Scheme.correctable(self) -> Size {
   (@min_distance - 1) / 2
 }
 
-// A group that shares no character with another group gets a symbol that no other character has.
-pub proof fn separate_groups_stay_separate(
-  scheme: Scheme,
-  groups: [Str],
-  own: Size,
-  member: Char,
-  outsider: Char,
-) {
-  require scheme.look_alikes.follows(groups), own < groups.size
-  require characters_of(groups[own]).has(member), not characters_of(groups[own]).has(outsider)
-  require every other, group in groups {
-    other == own
-      or every character in characters_of(group) { not characters_of(groups[own]).has(character) }
-  }
-
-  claim scheme.symbol(member) != scheme.symbol(outsider)
-}
-
-// Adding a group gives the settings that `new` claims for the earlier groups and that one together.
-pub proof fn added_group_is_like_a_declared_one(
-  before: Scheme,
-  after: Scheme,
-  groups: [Str],
-  group: Str,
-) {
-  require before.look_alikes.follows(groups), after.adds_to(before, group)
-  claim after.has_settings(
-    before.length,
-    before.min_distance,
-    groups + [group],
-    before.unreadable_mark,
-    before.is_typed,
-  )
-
-  follows_one_more(before.look_alikes, after.look_alikes, groups, group)
-}
+// The claims above are written in terms of these definitions.
 
 pub spec fn Scheme.is_listed_in(self, groups: [Str]) -> Bool { @look_alikes.is_listed_in(groups) }
 
