@@ -1,9 +1,15 @@
 // A map of fixed-length codes that keeps every pair a minimum distance apart, so that a misread
 // code can be corrected to the only entry it could be.
+//
+// This file has the public types and calls, and what each claims. Of its parts:
+// - lookup.stet works out a lookup's answer.
+// - messages.stet words the failures.
+// - laws.stet has what a user can count on beyond those claims.
+// - definitions.stet defines the terms that the claims use.
 
 pub module
 
-part definitions, laws, messages
+part definitions, laws, lookup, messages
 
 must not panic
 
@@ -376,124 +382,14 @@ pub fn CodeMap.lookup(self, reading: Str) -> Lookup<T> {
   // slips.
   claim Index.scan.calls.size <= if @scheme.is_typed { 2 } else { 1 }
 
+  proof one_code_explains(self, reading)
   symbols = @scheme.symbols(reading)
-  unread = count_unreadable(symbols)
-  slipped = @slipped(symbols)
-
-  prove every id in 0..@spellings.size { slipped.has(id) == @is_typing_slip(reading, id) }
-  prove if not slipped.is_empty() { @is_typing_slip(reading, slipped[0]) }
-
-  // Without unreadable positions, no second code can explain the reading.
-  if unread == 0 and slipped.first() is some(id) {
-    proof no_other_explains(self, reading, id)
-    return @answer(symbols, id)
+  match @verdict(reading, symbols) {
+    :only(id) => @answer(symbols, id)
+    :remaining(ids) if not ids.is_empty() => @shortlist(symbols, ids)
+    :remaining(_) if symbols.size == @scheme.length => :unknown
+    :remaining(_) => :wrong_length(WrongLength { expected: @scheme.length, found: symbols.size })
   }
-
-  if symbols.size != @scheme.length {
-    if not slipped.is_empty() { return @shortlist(symbols, slipped) }
-    return :wrong_length(WrongLength { expected: @scheme.length, found: symbols.size })
-  }
-
-  // Unreadable positions don't lower the number of wrong symbols that we allow for. If they did, a
-  // smudged reading with one wrong symbol could be corrected into another code that fits the rest.
-  likely = @index.within(symbols, @scheme.correctable())
-
-  // Without unreadable positions, two likely codes would be too close to each other.
-  prove unread > 0 or likely.size <= 1 by {
-    if unread == 0 and likely.size > 1 {
-      triangle_inequality(symbols, @index.codes[likely[0]], @index.codes[likely[1]])
-    }
-  }
-
-  prove every id in 0..@spellings.size { likely.has(id) == @is_slight_misreading(reading, id) }
-  prove if likely.size > 1 {
-    likely[0] != likely[1]
-      and @is_slight_misreading(reading, likely[0])
-      and @is_slight_misreading(reading, likely[1])
-  }
-
-  prove if slipped.find_where(other => not likely.has(other)) is some(at) {
-    @is_typing_slip(reading, slipped[at])
-  }
-
-  // With more damage, it could as well be a code that fits beside this one but isn't in the map.
-  if likely is [id]
-      and @wrong(symbols, id) + unread < @scheme.min_distance
-      and slipped.all(other => other == id) {
-    return @answer(symbols, id)
-  }
-
-  reach = @scheme.min_distance - 1 - unread
-  near = if reach > @scheme.correctable() { @index.within(symbols, reach) } else { likely }
-
-  // Both kinds of nearness limit the wrong symbols, so the larger limit takes in both.
-  prove every id in 0..@spellings.size { near.has(id) == @is_near(reading, id) }
-
-  remaining = union(near, slipped)
-  prove every id in 0..@spellings.size { remaining.has(id) == @is_candidate(reading, id) }
-  if remaining.is_empty() { :unknown } else { @shortlist(symbols, remaining) }
-}
-
-// In a typed map, returns the ids of the codes that the reading is one typing slip from.
-fn CodeMap.slipped(self, reading: [Symbol]) -> List<Size> {
-  claim is_increasing(result) and every id in result { id < @spellings.size }
-  claim every id, code in @index.codes {
-    result.has(id) == (@scheme.is_typed and is_slip(reading, code))
-  }
-
-  if @scheme.is_typed { find_slips(@index, reading) } else { [] }
-}
-
-fn union(take ids: List<Size>, more: [Size]) -> List<Size> {
-  claim if is_increasing(old ids) { is_increasing(result) }
-  claim every id: Size { result.has(id) == ((old ids).has(id) or more.has(id)) }
-
-  if more.is_empty() { return ids }
-  ids.extend(more)
-  ids.sort()
-  ids.dedup()
-  ids
-}
-
-// The answer for a reading that can only be this code.
-fn CodeMap.answer(self, reading: [Symbol], id: Size) -> Lookup<T> {
-  from self
-  require id < @spellings.size
-  claim result is :exact(_) | :corrected(_) | :retired(_)
-  claim every other in 0..@spellings.size { @answers_with(result, other) == (other == id) }
-  claim result is :retired(_) or (result is :exact(_)) == (reading == @index.codes[id])
-  claim if result is :exact(entry) | :corrected(entry) { entry.wrong == @damage(reading, id) }
-
-  value = @values[id] else return :retired(@spellings[id])
-  found = Match { code: @spellings[id], value, wrong: @reported_wrong(reading, id) }
-  if reading == @index.codes[id] { :exact(found) } else { :corrected(found) }
-}
-
-fn CodeMap.shortlist(self, reading: [Symbol], ids: [Size]) -> Lookup<T> {
-  from self
-  proved require every id in ids { id < @spellings.size }
-  proved require is_increasing(ids)
-  claim every id in 0..@spellings.size { @offers(result, id) == ids.has(id) }
-  claim result is :candidates(codes) and codes.size == ids.size and @are_ranked(codes, reading)
-
-  ranked = ids.sorted_by(id => @reported_wrong(reading, id))
-  :candidates(ranked.map(id => @candidate(reading, id)))
-}
-
-fn CodeMap.candidate(self, reading: [Symbol], id: Size) -> Candidate<T> {
-  from self
-  require id < @spellings.size
-
-  Candidate { code: @spellings[id], value: @values[id], wrong: @reported_wrong(reading, id) }
-}
-
-// A reading of the wrong length only ever gets codes that it's one typing slip from.
-fn CodeMap.reported_wrong(self, reading: [Symbol], id: Size) -> Size {
-  require id < @spellings.size
-  claim result == @damage(reading, id)
-
-  if reading.size != @scheme.length { return 1 }
-  if @scheme.is_typed { count_typed_wrong(reading, @index.codes[id]) } else { @wrong(reading, id) }
 }
 
 // An importing program can't use the map's claims to show that the index in `get` is in range. This
@@ -519,24 +415,4 @@ fn CodeMap.wrong(self, reading: [Symbol], id: Size) -> Size {
   require id < @spellings.size, reading.size == @scheme.length
 
   count_wrong(reading, @index.codes[id])
-}
-
-proof fn no_other_explains<T: Owned>(map: CodeMap<T>, reading: Str, own: Size) {
-  require map.unread_in(reading) == 0, map.is_typing_slip(reading, own)
-  claim every other in 0..map.spellings.size {
-    other == own or not map.is_explained(reading, other)
-  }
-
-  prove every other in 0..map.spellings.size {
-    other == own or not map.is_explained(reading, other)
-  } by {
-    if map.is_explained(reading, other) {
-      shared_reading_confuses(
-        map.scheme.symbols_of(reading),
-        map.index.codes[own],
-        map.index.codes[other],
-        map.scheme.min_distance,
-      )
-    }
-  }
 }
