@@ -46,11 +46,12 @@ pub proof fn own_slips_suffice(code: [Symbol], other: [Symbol], min_distance: In
     shared_reading_is_found(reading.symbols, code, other, min_distance)
   }
 
-  // The other way round, the drop or the swap is itself a reading that both codes explain.
+  // The other way round, the drop is itself a reading that both codes explain.
   prove every at in 0..code.size {
     if explains_drop(code, other, at) { are_confusable(code, other, min_distance) }
   }
 
+  // So is the swap.
   prove every at in 0..code.size - 1 {
     if explains_swap(code, other, at) { are_confusable(code, other, min_distance) }
   } by {

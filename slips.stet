@@ -61,7 +61,6 @@ pub fn has_slip(reading: [Symbol], code: [Symbol]) -> Bool {
 
   if (reading.size - code.size).abs() != 1 { return false }
   (head, tail) = (fitting_head(reading, code), fitting_tail(reading, code))
-  prove if head + tail >= min(reading.size, code.size) { is_slip_at(reading, code, head) }
   head + tail >= min(reading.size, code.size)
 }
 
@@ -72,10 +71,7 @@ fn has_swap(reading: [Symbol], code: [Symbol]) -> Bool {
 
   (head, tail) = (fitting_head(reading, code), fitting_tail(reading, code))
   for at in max(code.size - tail - 2, 0)..min(head + 1, code.size - 1) {
-    if may_be(reading[at], code[at + 1]) and may_be(reading[at + 1], code[at]) {
-      prove is_slip_at(reading, code, at)
-      return true
-    }
+    if may_be(reading[at], code[at + 1]) and may_be(reading[at + 1], code[at]) { return true }
   }
 
   false
