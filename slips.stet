@@ -59,9 +59,9 @@ pub fn has_slip(reading: [Symbol], code: [Symbol]) -> Bool {
     return count_wrong(reading, code) <= 2 and has_swap(reading, code)
   }
 
-  if (reading.size - code.size).abs() != 1 { return false }
   (head, tail) = (fitting_head(reading, code), fitting_tail(reading, code))
-  head + tail >= min(reading.size, code.size)
+  if reading.size + 1 == code.size { return head + tail >= reading.size }
+  reading.size == code.size + 1 and head + tail >= code.size
 }
 
 // Whether the reading is the code with two neighbors swapped.
