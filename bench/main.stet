@@ -45,13 +45,13 @@ fn random_code(edit rng: random.Rng, pattern: Str) -> Text {
 // Inserts random codes until the map has `count`. Each code's value is its place in the order.
 fn fill(edit map: CodeMap<Int>, edit rng: random.Rng, pattern: Str, count: Size) {
   while map.size < count {
-    map.insert(random_code(edit rng, pattern), map.size) catch _ {}
+    map.insert(random_code(edit rng, pattern), map.size) catch :too_close(_) | :confusable(_) {}
   }
 }
 
 // Replaces `count` different positions with `character`.
 fn damaged(edit rng: random.Rng, code: Str, count: Size, character: Char) -> Text {
-  require count <= code.size
+  require code.is_ascii(), count <= code.size
 
   var characters = code.char_list(), positions = List.filled_by(code.size, at => at)
   rng.shuffle(edit positions)
